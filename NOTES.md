@@ -1,0 +1,13 @@
+# Notes
+
+## Open questions
+- Is "0,123" evidence? We take it that nobody writes 123 that way, so it rules out a comma as the group mark. Other padded numbers, such as "001,234" and "0,001,234", may be grouped.
+- Should a header or "N/A" stop a batch? It contradicts every notation, so by the spec it does, and it's named. A blank entry doesn't, since it says nothing.
+
+## Rules that must always hold
+1. No digit of mine is lost, added, changed or moved across the decimal mark, however long the number is. Trailing zeros count.
+2. What I get back, read in the target notation, is the number that I put in, with its sign.
+3. A notation is ruled out if one of my entries contradicts it, and never otherwise.
+4. Nothing is guessed: an entry is converted only if every surviving notation reads the same number in it.
+5. The entries that are said to have settled the question would settle it by themselves, and each of them is needed.
+6. If no notation fits my whole batch, nothing is converted, and the entries that are named really do conflict.
