@@ -1,0 +1,30 @@
+// What stands around the digits to say that a number is positive or negative.
+
+// Spaces and direction marks in a sign are written, but are ignored when an entry is read. So
+// `Sign { after: " CR" }` reads "5CR" too.
+pub data Sign { before: Text = "", after: Text = "" }
+
+pub const unsigned = Sign {}
+pub const plus = Sign { before: "+" }
+pub const minus = Sign { before: "-" }
+pub const typeset_minus = Sign { before: "\u{2212}" }
+pub const trailing_minus = Sign { after: "-" }
+pub const parentheses = Sign { before: "(", after: ")" }
+
+// Formatters for right-to-left scripts put direction marks beside a sign, and the first cell of a
+// file may begin with a byte order mark. Like spaces, they say nothing about the value.
+pub fn is_padding(char: Char) -> Bool {
+  char.is_space() or char is '\u{61c}' | '\u{200e}' | '\u{200f}' | '\u{feff}'
+}
+
+fn without_padding(chars: [Char]) -> List<Char> { chars.filter(char => not is_padding(char)) }
+
+// Whether this sign is what an entry has before and after its digits.
+pub fn Sign.matches(self, before: [Char], after: [Char]) -> Bool {
+  without_padding(before) == without_padding(@before.char_list())
+    and without_padding(after) == without_padding(@after.char_list())
+}
+
+pub fn Sign.looks_like(self, other: Sign) -> Bool {
+  @matches(other.before.char_list(), other.after.char_list())
+}
