@@ -11,3 +11,10 @@
 4. Nothing is guessed: an entry is converted only if every surviving notation reads the same number in it.
 5. The entries that are said to have settled the question would settle it by themselves, and each of them is needed.
 6. If no notation fits my whole batch, nothing is converted, and the entries that are named really do conflict.
+
+## Other rules
+- "5." is read as 5, and written without the mark. "5.-" and "(5.)" are refused, since a price of "5.-" is five and not minus five.
+- ".5" gains no leading zero, "007" loses none, and "-0.00" keeps its sign.
+- A whole part that begins with a zero is written without group marks.
+- An entry may mix a notation's group marks, such as a space and a no-break space.
+- `min_digits` only affects what's written and what's required. A shorter number is still read if it's grouped.

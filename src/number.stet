@@ -3,6 +3,7 @@
 
 import ./digits { Digit }
 import ./notation { Notation }
+import ./sign { is_padding }
 
 // Leading and trailing zeros are kept, so 1.5 and 1.50 are different Numbers.
 pub data Number { is_negative: Bool, whole: List<Digit>, fraction: List<Digit> }
@@ -33,4 +34,61 @@ fn is_written_in_groups(notation: Notation, whole: [Digit]) -> Bool {
     and whole.size > notation.grouping.last_size
     and whole.size >= notation.grouping.min_digits
     and whole[0] != 0
+}
+
+// Returns none if the text contradicts the notation.
+pub fn parse(notation: Notation, text: [Char]) -> Number? {
+  start = try text.find_where(char => notation.is_numeral(char))
+  last = try text.find_last_where(char => notation.is_numeral(char))
+  after = text[last + 1..]
+
+  // "5." is five, but on a Swiss or German price "5.-" is five too, and not minus five.
+  if text[last] == notation.decimal_mark and not after.all(is_padding) { return none }
+
+  is_negative = try parse_sign(notation, text[..start], after)
+  parse_unsigned(notation, text[start..last + 1], is_negative)
+}
+
+// Returns whether the sign is negative, or none if the notation has no such sign.
+fn parse_sign(notation: Notation, before: [Char], after: [Char]) -> Bool? {
+  if notation.positives.any(sign => sign.matches(before, after)) { return false }
+  if notation.negatives.any(sign => sign.matches(before, after)) { return true }
+  none
+}
+
+fn parse_unsigned(notation: Notation, text: [Char], is_negative: Bool) -> Number? {
+  mark_at = text.find(notation.decimal_mark) else text.size
+  whole = try parse_whole(notation, text[..mark_at])
+  fraction = try parse_fraction(notation, text[mark_at..])
+  if whole.is_empty() and fraction.is_empty() { return none }
+  Number { is_negative, whole, fraction }
+}
+
+// The text is empty, or begins with the decimal mark.
+fn parse_fraction(notation: Notation, text: [Char]) -> List<Digit>? {
+  if text.size > 0 and not text[1..].all(char => notation.digits.has(char)) { return none }
+  notation.digits.values_in(text)
+}
+
+fn parse_whole(notation: Notation, text: [Char]) -> List<Digit>? {
+  whole = notation.digits.values_in(text)
+  fits = if whole.size == text.size {
+    not (notation.grouping.is_required and is_written_in_groups(notation, whole))
+  } else {
+    is_well_grouped(notation, text, whole)
+  }
+
+  if fits { whole } else { none }
+}
+
+// Whether the text is these digits, with a group mark wherever the pattern has one and nowhere
+// else.
+fn is_well_grouped(notation: Notation, text: [Char], whole: [Digit]) -> Bool {
+  mark = notation.group_marks.first() else return false
+
+  // Nobody writes 123 as 0,123, so that's evidence of a decimal mark.
+  if whole.size - 1 == notation.grouping.last_size and whole[0] == 0 { return false }
+
+  with_one_mark = text.map(char => if notation.group_marks.has(char) { mark } else { char })
+  with_one_mark == notation.grouping.insert_marks(notation.digits.spell(whole), mark)
 }
