@@ -14,15 +14,15 @@ pub fn DigitSet.from_text(zero_to_nine: Str) -> DigitSet? {
   DigitSet { chars: [a, b, c, d, e, f, g, h, i, j] }
 }
 
-pub fn DigitSet.has(self, char: Char) -> Bool { @chars.has(char) }
+internal fn DigitSet.has(self, char: Char) -> Bool { @chars.has(char) }
 
-pub fn DigitSet.is_distinct(self) -> Bool {
+internal fn DigitSet.is_distinct(self) -> Bool {
   every i in 0..10 {
     every j in 0..i { @chars[i] != @chars[j] }
   }
 }
 
-pub fn DigitSet.value_of(self, char: Char) -> Digit? {
+internal fn DigitSet.value_of(self, char: Char) -> Digit? {
   claim (result is not none) == @has(char)
   claim if result is some(digit) { @chars[digit] == char }
 
@@ -30,13 +30,20 @@ pub fn DigitSet.value_of(self, char: Char) -> Digit? {
 }
 
 // Returns the value of each digit in chars, and passes over every other character.
-pub fn DigitSet.values_in(self, chars: [Char]) -> List<Digit> {
+internal fn DigitSet.values_in(self, chars: [Char]) -> List<Digit> {
+  claim result == @digits_of(chars)
+
   chars.filter_map(char => @value_of(char))
 }
 
-pub fn DigitSet.spell(self, digits: [Digit]) -> List<Char> {
+internal fn DigitSet.spell(self, digits: [Digit]) -> List<Char> {
   claim every char in result { @has(char) }
-  claim if @is_distinct() { @values_in(result) == digits }
+  claim if @is_distinct() { @digits_of(result) == digits }
 
   digits.map(digit => @chars[digit])
+}
+
+// What `values_in` returns, for claims to use.
+internal spec fn DigitSet.digits_of(self, chars: [Char]) -> [Digit] {
+  chars.filter_map(char => @value_of(char))
 }

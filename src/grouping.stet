@@ -18,14 +18,18 @@ fn Grouping.starts_group(self, remaining: Size) -> Bool {
   remaining >= @last_size and (remaining - @last_size) % @other_size == 0
 }
 
-pub fn Grouping.insert_marks(self, digits: [Char], mark: Char) -> List<Char> {
+internal fn Grouping.insert_marks(self, digits: [Char], mark: Char) -> List<Char> {
   // Only marks are added, and only between digits.
   claim result.filter(char => char != mark) == digits.filter(char => char != mark)
   claim every char in result { char == mark or digits.has(char) }
   claim result.first() == digits.first() and result.last() == digits.last()
+  claim if digits.size > @last_size { result.size > digits.size }
 
   var grouped = List<Char>()
   for at, digit in digits {
+    invariant grouped.size >= at
+    invariant if 0 < digits.size - @last_size < at { grouped.size > at }
+
     if at > 0 and @starts_group(digits.size - at) { grouped.push(mark) }
     grouped.push(digit)
   }

@@ -30,7 +30,9 @@ pub table Flaw    | description: Str {
 }
 
 // A numeral is a digit or the decimal mark. What lies outside a number's numerals is its sign.
-pub fn Notation.is_numeral(self, char: Char) -> Bool { char == @decimal_mark or @digits.has(char) }
+internal fn Notation.is_numeral(self, char: Char) -> Bool {
+  char == @decimal_mark or @digits.has(char)
+}
 
 fn Notation.has_numeral_in(self, sign: Sign) -> Bool {
   sign.before.char_list().any(char => @is_numeral(char))

@@ -1,7 +1,9 @@
 // Reads and writes one number in one notation. A number stays a list of digits throughout, so
 // there's nothing to round and no limit on its length.
 
-import ./digits { Digit }
+part proofs/number
+
+import ./digits { Digit, DigitSet }
 import ./notation { Notation }
 import ./sign { is_padding }
 
@@ -9,23 +11,59 @@ import ./sign { is_padding }
 pub data Number { is_negative: Bool, whole: List<Digit>, fraction: List<Digit> }
   where whole.size > 0 or fraction.size > 0
 
+// The text's digits before its decimal mark are the number's whole part, and the rest are its
+// fraction.
+pub spec fn has_digits_of(notation: Notation, text: [Char], number: Number) -> Bool {
+  mark_at = text.find_where(char => char == notation.decimal_mark) else text.size
+  notation.digits.digits_of(text[..mark_at]) == number.whole
+    and notation.digits.digits_of(text[mark_at..]) == number.fraction
+}
+
 pub fn write(notation: Notation, number: Number) -> List<Char> {
   proved require notation.flaw() is none
+
+  claim parse(notation, result) == number
 
   sign = if number.is_negative { notation.negatives[0] } else { notation.positives[0] }
   sign.before.char_list() + write_unsigned(notation, number) + sign.after.char_list()
 }
 
 fn write_unsigned(notation: Notation, number: Number) -> List<Char> {
+  proved require notation.flaw() is none
+
+  claim parse_unsigned(notation, result, number.is_negative) == number
+  claim result.first() is some(first) and notation.is_numeral(first)
+  claim result.last() is some(last) and notation.digits.has(last)
+
   whole = write_whole(notation, number.whole)
   if number.fraction.is_empty() { return whole }
-  whole + [notation.decimal_mark] + notation.digits.spell(number.fraction)
+  fraction = notation.digits.spell(number.fraction)
+  proof splits_at_mark(notation, whole, fraction)
+  whole + [notation.decimal_mark] + fraction
 }
 
 fn write_whole(notation: Notation, whole: [Digit]) -> List<Char> {
+  proved require notation.flaw() is none
+
+  claim parse_whole(notation, result) is some(parsed) and parsed == whole
+  claim not result.has(notation.decimal_mark)
+  claim result.is_empty() == whole.is_empty()
+  claim if result.size > 0 {
+    notation.digits.has(result[0]) and notation.digits.has(result[result.size - 1])
+  }
+
   digits = notation.digits.spell(whole)
   if not is_written_in_groups(notation, whole) { return digits }
-  notation.grouping.insert_marks(digits, notation.group_marks[0])
+  mark = notation.group_marks[0]
+  grouped = notation.grouping.insert_marks(digits, mark)
+  prove notation.digits.digits_of(grouped) == whole by {
+    digits_of_unmarked(notation.digits, grouped, mark)
+    digits_of_unmarked(notation.digits, digits, mark)
+  }
+
+  prove with_one_mark(notation.group_marks, grouped) == grouped
+  prove is_well_grouped(notation, grouped, whole)
+  grouped
 }
 
 // A number that's padded with zeros isn't grouped, since 0123 would look like a fraction as 0,123.
@@ -38,6 +76,8 @@ fn is_written_in_groups(notation: Notation, whole: [Digit]) -> Bool {
 
 // Returns none if the text contradicts the notation.
 pub fn parse(notation: Notation, text: [Char]) -> Number? {
+  claim if result is some(number) { has_digits_of(notation, text, number) }
+
   start = try text.find_where(char => notation.is_numeral(char))
   last = try text.find_last_where(char => notation.is_numeral(char))
   after = text[last + 1..]
@@ -46,7 +86,10 @@ pub fn parse(notation: Notation, text: [Char]) -> Number? {
   if text[last] == notation.decimal_mark and not after.all(is_padding) { return none }
 
   is_negative = try parse_sign(notation, text[..start], after)
-  parse_unsigned(notation, text[start..last + 1], is_negative)
+  number = try parse_unsigned(notation, text[start..last + 1], is_negative)
+  prove text == text[..start] + text[start..last + 1] + after
+  proof sign_adds_no_digits(notation, text[..start], text[start..last + 1], after, number)
+  number
 }
 
 // Returns whether the sign is negative, or none if the notation has no such sign.
@@ -57,6 +100,8 @@ fn parse_sign(notation: Notation, before: [Char], after: [Char]) -> Bool? {
 }
 
 fn parse_unsigned(notation: Notation, text: [Char], is_negative: Bool) -> Number? {
+  claim if result is some(number) { has_digits_of(notation, text, number) }
+
   mark_at = text.find(notation.decimal_mark) else text.size
   whole = try parse_whole(notation, text[..mark_at])
   fraction = try parse_fraction(notation, text[mark_at..])
@@ -89,6 +134,11 @@ fn is_well_grouped(notation: Notation, text: [Char], whole: [Digit]) -> Bool {
   // Nobody writes 123 as 0,123, so that's evidence of a decimal mark.
   if whole.size - 1 == notation.grouping.last_size and whole[0] == 0 { return false }
 
-  with_one_mark = text.map(char => if notation.group_marks.has(char) { mark } else { char })
-  with_one_mark == notation.grouping.insert_marks(notation.digits.spell(whole), mark)
+  with_one_mark(notation.group_marks, text)
+    == notation.grouping.insert_marks(notation.digits.spell(whole), mark)
+}
+
+// Replaces each of the marks with the first of them.
+fn with_one_mark(marks: [Char], text: [Char]) -> List<Char> {
+  text.map(char => if marks.has(char) { marks[0] } else { char })
 }

@@ -20,11 +20,11 @@ pub fn is_padding(char: Char) -> Bool {
 fn without_padding(chars: [Char]) -> List<Char> { chars.filter(char => not is_padding(char)) }
 
 // Whether this sign is what an entry has before and after its digits.
-pub fn Sign.matches(self, before: [Char], after: [Char]) -> Bool {
+internal fn Sign.matches(self, before: [Char], after: [Char]) -> Bool {
   without_padding(before) == without_padding(@before.char_list())
     and without_padding(after) == without_padding(@after.char_list())
 }
 
-pub fn Sign.looks_like(self, other: Sign) -> Bool {
+internal fn Sign.looks_like(self, other: Sign) -> Bool {
   @matches(other.before.char_list(), other.after.char_list())
 }
