@@ -18,3 +18,4 @@
 - A whole part that begins with a zero is written without group marks.
 - An entry may mix a notation's group marks, such as a space and a no-break space.
 - `min_digits` only affects what's written and what's required. A shorter number is still read if it's grouped.
+- Survivors agree on an entry only if they read the same zeros too, so "00,000" is ambiguous between English and German.

@@ -11,12 +11,11 @@ import ./src/grouping
 import ./src/notation
 import ./src/sign
 
-pub type GroupSize = grouping.GroupSize
-
 pub type Notation = notation.Notation
 pub type Flaw = notation.Flaw
 pub type DigitSet = digits.DigitSet
 pub type Grouping = grouping.Grouping
+pub type GroupSize = grouping.GroupSize
 pub type Sign = sign.Sign
 
 pub const unsigned: Sign = sign.unsigned              // 5
