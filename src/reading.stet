@@ -18,6 +18,10 @@ pub fn contradicts(entry: Str, notation: Notation) -> Bool {
   number_in(entry, notation) is none and not is_blank(entry)
 }
 
+pub fn fits(notation: Notation, entries: [Str]) -> Bool {
+  not entries.any(entry => contradicts(entry, notation))
+}
+
 // Whether the notations all read the same number in the entry, down to its zeros.
 pub spec fn all_agree(entry: Str, notations: [Notation]) -> Bool {
   every one in notations {

@@ -1,0 +1,64 @@
+import ./notations { Grouping, common, english, german, indian, minus, parentheses, plain }
+
+fn survivors_of(entries: [Str], candidates: [Notation]) -> List<Text> {
+  rewrite(entries, candidates, plain).survivors.map(survivor => survivor.name)
+}
+
+test "an entry's neighbors say whether it's about one or about a thousand" {
+  expect rewrite(["1.234", "5.6"], common, english).texts() == ["1.234", "5.6"]
+  expect rewrite(["1.234", "5,6"], common, english).texts() == ["1,234", "5.6"]
+  expect rewrite(["1.234", "0.567"], common, german).texts() == ["1,234", "0,567"]
+  expect rewrite(["1.234", "1.000.000"], common, indian).texts() == ["1,234", "10,00,000"]
+}
+
+test "without such a neighbor, only the entries in doubt are left unconverted" {
+  report = rewrite(["12", "1.234", ""], [english, german], plain)
+  expect report.outcomes is [:converted("12"), :ambiguous(_), :blank]
+  expect report.texts() fails Ambiguity { index: 1, .. }
+
+  message = report.texts().join(" ") catch ambiguity { "{ambiguity}" }
+  expect message == "the entry at index 1 is 1.234 if it's English, or 1234 if it's German"
+}
+
+test "digit sets, grouping patterns and signs are all evidence" {
+  expect survivors_of(["۱۲"], common) == ["Persian"]
+  expect survivors_of(["1,23,456"], common) == ["Indian"]
+
+  ledger = Notation { ..english, name: "ledger", negatives: [parentheses] }
+  bank = Notation {
+    ..german,
+    name: "bank",
+    negatives: [minus],
+    grouping: Grouping { is_required: true },
+  }
+
+  expect survivors_of(["1.234", "(5)"], [ledger, bank]) == ["ledger"]
+  expect survivors_of(["1.234", "-5"], [ledger, bank]) == ["bank"]
+  expect survivors_of(["1.234", "5000"], [ledger, bank]) == ["ledger"]
+}
+
+test "a number too long for any machine type keeps all of its digits" {
+  report = rewrite(
+    ["(9.999.999.999.999.999.999.999.999.999.999.999.999.999,100000000000000000000)"],
+    common,
+    plain,
+  )
+  expect report.texts() == ["-{"9".repeat(40)}.1{"0".repeat(20)}"]
+}
+
+test "an empty or blank batch rules nothing out" {
+  expect rewrite([], common, plain).survivors == common
+  expect rewrite(["", " "], common, plain).survivors == common
+  expect rewrite(["", " "], common, plain).texts() == ["", ""]
+}
+
+test "a batch that no notation fits is refused" {
+  expect rewrite(["1.5", "1,5"], common, plain) fails :conflict
+}
+
+test "unusable notations are refused, whatever the entries are" {
+  muddled = Notation { ..english, name: "muddled", decimal_mark: ',' }
+  expect rewrite([], [], plain) fails :no_candidates
+  expect rewrite([], [english, muddled], plain) fails :flawed_notation("muddled", :same_marks)
+  expect rewrite([], common, muddled) fails :flawed_notation("muddled", :same_marks)
+}
