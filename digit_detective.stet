@@ -4,8 +4,10 @@
 pub module
 
 import ./notations { Flaw, Notation }
-import ./src/reading { all_agree, convert, fits, is_blank, number_in }
+import ./src/evidence { find_clues, is_needed, is_ruled_out }
+import ./src/reading { all_agree, contradicts, convert, fits, is_blank, number_in }
 
+pub type Clue = evidence.Clue
 pub type Outcome = reading.Outcome
 pub type Reading = reading.Reading
 
@@ -14,6 +16,8 @@ pub data Report {
   outcomes: List<Outcome>,
   // The candidates that no entry contradicts, in the order that they were given.
   survivors: List<Notation>,
+  // The entries that settled the question. By themselves they rule out all the other candidates.
+  clues: List<Clue>,
 }
 
 pub type Refusal = no_candidates | flawed_notation(Text, Flaw) | conflict
@@ -48,17 +52,40 @@ pub fn rewrite(entries: [Str], candidates: [Notation], target: Notation) -> Repo
     }
   }
 
+  // The clues are entries of the batch, they rule out all that it does, and each is needed.
+  claim if succeeds {
+    every clue in result.clues {
+      clue.index < entries.size
+        and entries[clue.index] == clue.text
+        and is_needed(clue, result.clues)
+        and every ruled in clue.rules_out {
+          candidates.has(ruled) and contradicts(entries[clue.index], ruled)
+        }
+    }
+  }
+
+  claim if succeeds {
+    every candidate in candidates {
+      result.survivors.has(candidate) or is_ruled_out(candidate, result.clues)
+    }
+  }
+
   if candidates.is_empty() { fail :no_candidates }
   for candidate in candidates { refuse_if_flawed(candidate) }
   refuse_if_flawed(target)
 
   survivors = candidates.filter(candidate => fits(candidate, entries))
   if survivors.is_empty() { fail :conflict }
+
+  // The survivors are left out, since finding nothing against one takes a pass over the batch.
+  clues = find_clues(entries, candidates.filter(candidate => not survivors.has(candidate)))
   outcomes = entries.map(entry => convert(entry, survivors, target))
-  Report { outcomes, survivors }
+  Report { outcomes, survivors, clues }
 }
 
 fn refuse_if_flawed(given: Notation) fails Refusal {
+  claim fails == (given.flaw() is not none)
+
   if given.flaw() is some(flaw) { fail :flawed_notation(given.name, flaw) }
 }
 

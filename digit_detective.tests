@@ -11,6 +11,12 @@ test "an entry's neighbors say whether it's about one or about a thousand" {
   expect rewrite(["1.234", "1.000.000"], common, indian).texts() == ["1,234", "10,00,000"]
 }
 
+test "the report has the entry that settled the question" {
+  report = rewrite(["1.234", "12", "1.000,50"], [english, german], plain)
+  expect report.survivors == [german]
+  expect report.clues == [Clue { index: 2, text: "1.000,50", rules_out: [english] }]
+}
+
 test "without such a neighbor, only the entries in doubt are left unconverted" {
   report = rewrite(["12", "1.234", ""], [english, german], plain)
   expect report.outcomes is [:converted("12"), :ambiguous(_), :blank]
