@@ -4,10 +4,13 @@
 pub module
 
 import ./notations { Flaw, Notation }
+import ./src/conflict { explain }
 import ./src/evidence { find_clues, is_needed, is_ruled_out }
 import ./src/reading { all_agree, contradicts, convert, fits, is_blank, number_in }
 
 pub type Clue = evidence.Clue
+pub type Conflict = conflict.Conflict
+pub type Entry = conflict.Entry
 pub type Outcome = reading.Outcome
 pub type Reading = reading.Reading
 
@@ -20,11 +23,30 @@ pub data Report {
   clues: List<Clue>,
 }
 
-pub type Refusal = no_candidates | flawed_notation(Text, Flaw) | conflict
+pub type Refusal = no_candidates | flawed_notation(Text, Flaw) | conflict(Conflict)
+
+pub Refusal is Shown {
+  fn text(self) -> Text {
+    match self {
+      :no_candidates => "there are no candidate notations"
+      :flawed_notation(name, flaw) => "the notation {name} can't be used: {flaw.description}"
+      :conflict(found) => "{found}"
+    }
+  }
+}
 
 // Rules out each candidate that an entry contradicts, and rewrites in the target notation each
 // entry that the survivors agree on.
 pub fn rewrite(entries: [Str], candidates: [Notation], target: Notation) -> Report fails Refusal {
+  spec is_usable = candidates.size > 0
+    and target.flaw() is none
+    and every candidate in candidates { candidate.flaw() is none }
+
+  claim succeeds == (is_usable and any candidate in candidates { fits(candidate, entries) })
+  claim if is_usable and fails {
+    fails :conflict(found) and found == explain(entries, candidates)
+  }
+
   claim if succeeds {
     result.survivors == candidates.filter(candidate => fits(candidate, entries))
   }
@@ -75,7 +97,7 @@ pub fn rewrite(entries: [Str], candidates: [Notation], target: Notation) -> Repo
   refuse_if_flawed(target)
 
   survivors = candidates.filter(candidate => fits(candidate, entries))
-  if survivors.is_empty() { fail :conflict }
+  if survivors.is_empty() { fail :conflict(explain(entries, candidates)) }
 
   // The survivors are left out, since finding nothing against one takes a pass over the batch.
   clues = find_clues(entries, candidates.filter(candidate => not survivors.has(candidate)))

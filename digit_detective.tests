@@ -58,8 +58,11 @@ test "an empty or blank batch rules nothing out" {
   expect rewrite(["", " "], common, plain).texts() == ["", ""]
 }
 
-test "a batch that no notation fits is refused" {
-  expect rewrite(["1.5", "1,5"], common, plain) fails :conflict
+test "a batch that no notation fits is refused, and its conflicting entries are named" {
+  expect rewrite(["1.5", "12", "1,5"], common, plain) fails :conflict(Conflict {
+    clashing: [Clue { index: 0, .. }, Clue { index: 2, .. }],
+    ..,
+  })
 }
 
 test "unusable notations are refused, whatever the entries are" {
@@ -67,4 +70,16 @@ test "unusable notations are refused, whatever the entries are" {
   expect rewrite([], [], plain) fails :no_candidates
   expect rewrite([], [english, muddled], plain) fails :flawed_notation("muddled", :same_marks)
   expect rewrite([], common, muddled) fails :flawed_notation("muddled", :same_marks)
+}
+
+fn refusal_of(entries: [Str], candidates: [Notation]) -> Text? {
+  _ = rewrite(entries, candidates, plain) catch refusal { return "{refusal}" }
+  none
+}
+
+test "a refusal says what's wrong" {
+  expect refusal_of(["1", "x"], common) == `no candidate reads "x" (index 1)`
+  expect refusal_of(["1"], []) == "there are no candidate notations"
+  expect refusal_of(["1"], [Notation { ..english, decimal_mark: ',' }])
+    == "the notation English can't be used: its decimal mark is also a group mark"
 }

@@ -1,0 +1,40 @@
+import ../notations { common, english, french, german, indian, international }
+
+test "two entries in different notations clash, and the minority are the outliers" {
+  expect explain(["1.5", "2,5", "7", "3,5", "4,5", "5.5"], [english, german]) == Conflict {
+    unreadable: [],
+    clashing: [
+      Clue { index: 0, text: "1.5", rules_out: [german] },
+      Clue { index: 1, text: "2,5", rules_out: [english] },
+    ],
+    closest: german,
+    outliers: [Entry { index: 0, text: "1.5" }, Entry { index: 5, text: "5.5" }],
+  }
+}
+
+test "three entries may clash although no two of them do" {
+  conflict = explain(["1.234", "5,6", "7 890"], [international, german, french])
+  expect conflict.clashing.map(clue => clue.index) == [0, 1, 2]
+  expect conflict.closest == international
+}
+
+test "every unreadable entry is named, and the rest aren't blamed" {
+  conflict = explain(["Amount", "1,23,456", "", "N/A"], common)
+  expect conflict.unreadable.map(entry => entry.index) == [0, 3]
+  expect conflict.clashing.is_empty() and conflict.outliers.is_empty()
+  expect conflict.closest == indian
+}
+
+test "an unreadable entry doesn't hide a clash" {
+  expect "{explain(["N/A", "1.5", "2,5"], common)}".split_text("; ") == [
+    `no candidate reads "N/A" (index 0)`,
+    `no one candidate reads "1.5" (index 1) and "2,5" (index 2)`,
+    `English comes closest, but doesn't read "2,5" (index 2)`,
+  ]
+}
+
+test "a long list is cut short in the message, but not in the conflict" {
+  conflict = explain(["a", "b", "c", "d", "e", "f", "g"], common)
+  expect conflict.unreadable.size == 7
+  expect "{conflict}".ends_with(`"d" (index 3), "e" (index 4) or 2 more`)
+}
