@@ -1,0 +1,53 @@
+// A slow, plain reader to compare the package with. It calls none of the package's code.
+
+import ../notations { Notation, Sign }
+
+// Returns the entry in the form "-1234.50", or none if the notation has no such number. The only
+// padding that it knows is the ASCII space.
+pub fn model_value(entry: Str, notation: Notation) -> Text? {
+  for (signs, prefix) in [(notation.positives, ""), (notation.negatives, "-")] {
+    for sign in signs {
+      if signed_value(entry, sign, notation) is some(value) { return "{prefix}{value}" }
+    }
+  }
+
+  none
+}
+
+fn signed_value(entry: Str, sign: Sign, notation: Notation) -> Text? {
+  rest = try entry.trim().strip_prefix(sign.before.trim())
+  var shape = ""
+  for char in (try rest.strip_suffix(sign.after.trim())).trim().chars {
+    shape.add(try in_english(char, notation))
+  }
+
+  if shape == "" or shape == "." or (shape.ends_with(".") and sign.after != "") { return none }
+
+  (whole, after_mark) = shape.cut('.')
+  fraction = after_mark else ""
+  if fraction.has('.') or fraction.has(',') or not is_whole(whole, notation) { return none }
+  whole.replace(",", "") + if fraction == "" { "" } else { ".{fraction}" }
+}
+
+fn in_english(char: Char, notation: Notation) -> Text? {
+  if char == notation.decimal_mark { return "." }
+  if notation.group_marks.has(char) { return "," }
+  "{try notation.digits.chars.find(char)}"
+}
+
+fn is_whole(whole: Str, notation: Notation) -> Bool {
+  pattern = notation.grouping
+  groups = whole.split(',').list()
+  if groups.size == 1 {
+    is_short = whole.size <= pattern.last_size or whole.size < pattern.min_digits
+    return is_short
+      or whole.starts_with("0")
+      or not pattern.is_required
+      or notation.group_marks.is_empty()
+  }
+
+  1 <= groups[0].size <= pattern.other_size
+    and groups[1..groups.size - 1].all(group => group.size == pattern.other_size)
+    and groups[groups.size - 1].size == pattern.last_size
+    and groups is not ["0", _]
+}
