@@ -3,6 +3,9 @@
 
 pub module
 
+// Entries come from outside, so no index or sum may depend on their being well formed.
+must only panic explicitly
+
 import ./notations { Flaw, Notation }
 import ./src/conflict { explain }
 import ./src/evidence { find_clues, is_needed, is_ruled_out }

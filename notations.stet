@@ -30,15 +30,13 @@ pub const lakhs: Grouping = Grouping { other_size: 2 }                  // 12,34
 pub const myriads: Grouping = Grouping { last_size: 4, other_size: 4 }  // 1,2345,6789
 
 pub const latin_digits: DigitSet = digits.latin
-pub const arabic_digits: DigitSet = digits_from('\u{660}')
-pub const persian_digits: DigitSet = digits_from('\u{6f0}')
-pub const devanagari_digits: DigitSet = digits_from('\u{966}')
-pub const bengali_digits: DigitSet = digits_from('\u{9e6}')
+pub const arabic_digits: DigitSet = digit_set("٠١٢٣٤٥٦٧٨٩")
+pub const persian_digits: DigitSet = digit_set("۰۱۲۳۴۵۶۷۸۹")
+pub const devanagari_digits: DigitSet = digit_set("०१२३४५६७८९")
+pub const bengali_digits: DigitSet = digit_set("০১২৩৪৫৬৭৮৯")
 
-fn digits_from(zero: Char) -> DigitSet {
-  var chars = [zero; 10]
-  for value in 1..10 { chars[value] = Char(u32(zero) + u32(value)) }
-  DigitSet { chars }
+fn digit_set(zero_to_nine: Str) -> DigitSet {
+  DigitSet.from_text(zero_to_nine) else panic("a digit set has ten characters")
 }
 
 // A narrow no-break space, a no-break space, a thin space and an ordinary one.
