@@ -19,3 +19,8 @@
 - An entry may mix a notation's group marks, such as a space and a no-break space.
 - `min_digits` only affects what's written and what's required. A shorter number is still read if it's grouped.
 - Survivors agree on an entry only if they read the same zeros too, so "00,000" is ambiguous between English and German.
+- A plus sign belongs to the notation, so "+5" becomes "5" unless the target's first positive sign is a plus.
+- French and International read four kinds of space between groups, and write a narrow no-break space.
+- Digits after the decimal mark are never grouped, and an entry may not mix digit sets.
+- No clue can be spared, but a shorter list of clues may exist.
+- A conflict's message names five unreadable entries and five outliers at most, and counts the rest. Its fields have them all.

@@ -1,0 +1,42 @@
+// Runs batches far larger than the tests' through the package. Work that grew faster than the
+// input would never finish.
+
+import digit_detective { rewrite }
+import digit_detective/notations { common, english, german, plain }
+
+const row_count = 1_000_000
+
+data Wrong { what: Text }
+
+fn main() {
+  settle_by_the_last_row()
+  name_one_stray_row()
+  keep_three_million_digits()
+}
+
+fn settle_by_the_last_row() {
+  var rows = List.filled_by(row_count, row => row.with_commas())
+  rows.push("0.50")
+  report = rewrite(rows, [english, german], plain)
+  if report.clues.map(clue => clue.text) != ["0.50"] { fail Wrong { what: "the clues" } }
+  if report.texts() != List.filled_by(row_count, row => "{row}") + ["0.50"] {
+    fail Wrong { what: "the rows" }
+  }
+}
+
+fn name_one_stray_row() {
+  var rows = List.filled_by(row_count, row => "{row.with_commas()}.25")
+  rows.push("1,5")
+  _ = rewrite(rows, common, plain) catch :conflict(conflict) {
+    if conflict.outliers.map(entry => entry.text) == ["1,5"] { return }
+    fail Wrong { what: "the outliers" }
+  }
+
+  fail Wrong { what: "a conflict was missed" }
+}
+
+fn keep_three_million_digits() {
+  zeros = "0".repeat(1_500_000)
+  texts = rewrite(["1{".234".repeat(500_000)},{zeros}"], common, english).texts()
+  if texts != ["1{",234".repeat(500_000)}.{zeros}"] { fail Wrong { what: "the long number" } }
+}
