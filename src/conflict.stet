@@ -66,11 +66,6 @@ pub fn explain(entries: [Str], candidates: [Notation]) -> Conflict {
     else panic("there's a candidate")
   outliers = entries_where(rest, entry => contradicts(entry, closest))
   clues = find_clues(rest, candidates)
-  prove if unreadable.size == 0 {
-    every candidate in candidates {
-      fits(candidate, rest) returns _ and not fits(candidate, rest)
-    }
-  }
 
   prove if unreadable.size == 0 {
     every candidate in candidates { is_ruled_out(candidate, clues) }

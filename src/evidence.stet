@@ -54,21 +54,7 @@ fn first_contradictions(entries: [Str], candidates: [Notation]) -> List<Clue> {
   }
 
   var clues = List<Clue>()
-  for done, candidate in candidates {
-    invariant every clue in clues {
-      clue.index < entries.size and entries[clue.index] == clue.text
-    }
-
-    invariant every clue in clues {
-      every ruled in clue.rules_out {
-        candidates.has(ruled) and contradicts(entries[clue.index], ruled)
-      }
-    }
-
-    invariant every earlier in candidates[..done] {
-      is_ruled_out(earlier, clues) or fits(earlier, entries)
-    }
-
+  for candidate in candidates {
     if is_ruled_out(candidate, clues) { continue }
     index = entries.find_where(entry => contradicts(entry, candidate)) else continue
     clues.push(clue_at(index, entries, candidates))
@@ -104,7 +90,6 @@ fn without_spares(found: [Clue]) -> List<Clue> {
   var clues = copy found
   while clues.find_where(clue => not is_needed(clue, clues)) is some(spare) {
     decreases clues.size
-    invariant every clue in clues { found.has(clue) }
     invariant every clue in found {
       every candidate in clue.rules_out { clues.count(other => other.rules_out.has(candidate)) > 0 }
     }

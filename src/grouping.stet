@@ -27,7 +27,6 @@ internal fn Grouping.insert_marks(self, digits: [Char], mark: Char) -> List<Char
 
   var grouped = List<Char>()
   for at, digit in digits {
-    invariant grouped.size >= at
     invariant if 0 < digits.size - @last_size < at { grouped.size > at }
 
     if at > 0 and @starts_group(digits.size - at) { grouped.push(mark) }

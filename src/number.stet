@@ -87,7 +87,6 @@ pub fn parse(notation: Notation, text: [Char]) -> Number? {
 
   is_negative = try parse_sign(notation, text[..start], after)
   number = try parse_unsigned(notation, text[start..last + 1], is_negative)
-  prove text == text[..start] + text[start..last + 1] + after
   proof sign_adds_no_digits(notation, text[..start], text[start..last + 1], after, number)
   number
 }

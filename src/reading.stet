@@ -44,7 +44,6 @@ pub fn convert(entry: Str, survivors: [Notation], target: Notation) -> Outcome {
   if is_blank(entry) { return :blank }
   numbers =
     survivors.map(survivor => number_in(entry, survivor) else panic("a survivor reads every entry"))
-  prove every at, survivor in survivors { number_in(entry, survivor) == numbers[at] }
   if numbers.all(number => number == numbers[0]) { return :converted(text_of(numbers[0], target)) }
   :ambiguous(List.filled_by(survivors.size, at => Reading {
     notation: survivors[at].name,

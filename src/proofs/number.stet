@@ -27,10 +27,6 @@ proof fn splits_at_mark(notation: Notation, whole: [Char], fraction: [Char]) {
   claim text.find_where(char => char == notation.decimal_mark) is some(at) and at == whole.size
   claim text[..whole.size] == whole and text[whole.size..][1..] == fraction
   claim notation.digits.digits_of(text[whole.size..]) == notation.digits.digits_of(fraction)
-
-  prove text[whole.size..] == [notation.decimal_mark] + fraction
-  digits_of_join(notation.digits, [notation.decimal_mark], fraction)
-  digits_of_none(notation.digits, [notation.decimal_mark])
 }
 
 proof fn sign_adds_no_digits(
@@ -50,16 +46,8 @@ proof fn sign_adds_no_digits(
   digits_of_none(notation.digits, before)
   digits_of_none(notation.digits, after)
   if body.find_where(char => char == notation.decimal_mark) is some(at) {
-    prove text[before.size + at] == notation.decimal_mark
-    prove text.find_where(char => char == notation.decimal_mark) is some(found)
-      and found == before.size + at
     prove text[..before.size + at] == before + body[..at]
-    prove text[before.size + at..] == body[at..] + after
-    digits_of_join(notation.digits, before, body[..at])
-    digits_of_join(notation.digits, body[at..], after)
   } else {
-    prove text.find_where(char => char == notation.decimal_mark) is none
-    digits_of_join(notation.digits, before, body)
     digits_of_join(notation.digits, before + body, after)
   }
 }
