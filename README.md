@@ -83,4 +83,4 @@ For every batch and every notation, including your own, in calls that return:
 - Which texts a notation accepts, where its group marks go, and which of its signs are negative. These are compared with a separate, plain reader on every short text from a small alphabet.
 - The readings of an ambiguous entry, `closest` and `outliers`, the order of the clues, and that `unreadable` and `rules_out` leave nothing out. These are compared with a model on generated batches.
 - What counts as a blank entry or a flawed notation, the wording of messages, and the ready-made notations. Most of those are checked against text that ICU wrote.
-- Speed. A million rows take about a second.
+- Size and speed. A million rows, or a number with three million digits, take seconds.
