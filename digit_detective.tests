@@ -43,6 +43,23 @@ test "digit sets, grouping patterns and signs are all evidence" {
   expect survivors_of(["1.234", "5000"], [ledger, bank]) == ["ledger"]
 }
 
+test "a batch from any region is recognized among the common notations" {
+  (entry, region) = each(
+    ("(1,234,567.80)", "English"),
+    ("(1.234.567,80)", "German"),
+    ("(1\u{2009}234 567,80)", "French"),
+    ("(1 234 567.80)", "International"),
+    ("(1’234'567.80)", "Swiss"),
+    ("(12,34,567.80)", "Indian"),
+    ("(१२,३४,५६७.८०)", "Devanagari"),
+    ("(১২,৩৪,৫৬৭.৮০)", "Bengali"),
+    ("\u{200f}-١٬٢٣٤٬٥٦٧٫٨٠", "Arabic"),
+    ("\u{200f}-۱٬۲۳۴٬۵۶۷٫۸۰", "Persian"),
+  )
+  expect survivors_of([entry], common) == [region]
+  expect rewrite([entry], common, plain).texts() == ["-1234567.80"]
+}
+
 test "a number too long for any machine type keeps all of its digits" {
   report = rewrite(
     ["(9.999.999.999.999.999.999.999.999.999.999.999.999.999,100000000000000000000)"],

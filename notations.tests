@@ -1,6 +1,14 @@
 import ./src/number { Number, parse, write }
 
 const sample = Number { is_negative: true, whole: [1, 2, 3, 4, 5, 6, 7], fraction: [8, 9, 0] }
+const four_ones = Number { is_negative: false, whole: [1, 1, 1, 1], fraction: [] }
+
+test "`common` lists the ten regional notations" {
+  expect common.map(listed => listed.name) == [
+    "English", "German", "French", "International", "Swiss", "Indian", "Devanagari", "Bengali",
+    "Arabic", "Persian",
+  ]
+}
 
 test "no ready-made notation has a flaw" {
   expect each(common).flaw() is none and plain.flaw() is none
@@ -42,4 +50,49 @@ test "each notation reads what another formatter writes" {
     (persian, "\u{200e}-\u{200e}۱٬۲۳۴٬۵۶۷٫۸۹۰"),  // ur-IN
   )
   expect parse(source, text.char_list()) == sample
+}
+
+test "every ready-made notation has just these signs" {
+  ready_made = each(common + [plain])
+  expect ready_made.positives.map(around_five) == ["5", "+5"]
+  expect ready_made.negatives.map(around_five) == ["-5", "\u{2212}5", "(5)", "5-"]
+}
+
+fn around_five(given: Sign) -> Text { "{given.before}5{given.after}" }
+
+test "every ready-made notation reads its signs" {
+  source = each(common + [plain])
+  (pattern, is_negative) =
+    each(("N", false), ("+N", false), ("-N", true), ("−N", true), ("(N)", true), ("N-", true))
+  text = pattern.replace("N", "{source.digits.chars[5]}")
+  expect parse(source, text.char_list()) == Number { is_negative, whole: [5], fraction: [] }
+}
+
+test "each notation has just these group marks, and reads every one" {
+  (source, marks) = each(
+    (english, ","),
+    (german, "."),
+    (french, "\u{202f}\u{a0}\u{2009} "),
+    (international, "\u{202f}\u{a0}\u{2009} "),
+    (swiss, "'\u{2019}"),
+    (indian, ","),
+    (devanagari, ","),
+    (bengali, ","),
+    (arabic, "\u{66c}"),
+    (persian, "\u{66c}"),
+    (plain, ""),
+  )
+  expect source.group_marks == marks.char_list()
+
+  one = source.digits.chars[1]
+  for mark in marks.chars {
+    expect parse(source, [one, mark, one, one, one]) == four_ones
+  }
+}
+
+test "every regional notation groups four digits, but reads them without a mark too" {
+  regional = each(common)
+  one = regional.digits.chars[1]
+  expect write(regional, four_ones) == [one, regional.group_marks[0], one, one, one]
+  expect parse(regional, [one, one, one, one]) == four_ones
 }

@@ -9,3 +9,16 @@ test "spaces and direction marks don't count" {
   expect Sign { after: " CR" }.looks_like(Sign { before: "\u{feff}", after: "CR\r\n" })
   expect minus.looks_like(Sign { before: "\u{200e}-\u{a0}" })
 }
+
+test "of all Unicode, only white space, direction marks and the byte order mark are padding" {
+  white_space = "\t\n\u{b}\u{c}\r \u{85}\u{a0}\u{1680}\u{2000}\u{2001}\u{2002}\u{2003}\u{2004}"
+    + "\u{2005}\u{2006}\u{2007}\u{2008}\u{2009}\u{200a}\u{2028}\u{2029}\u{202f}\u{205f}\u{3000}"
+  marks = "\u{61c}\u{200e}\u{200f}\u{feff}"
+
+  var padding = List<Char>()
+  for code in 0..=0x10ffff {
+    if Char.of(u32(code)) is some(char) and is_padding(char) { padding.push(char) }
+  }
+
+  expect padding == (white_space + marks).char_list().sorted()
+}
