@@ -3,8 +3,10 @@
 
 pub module
 
-// Entries come from outside, so no index or sum may depend on their being well formed.
-must only panic explicitly
+// Entries come from outside, so none may crash or hang the program that imports this.
+must not panic
+must terminate
+must be proved
 
 import ./notations { Flaw, Notation }
 import ./src/conflict { explain }
@@ -45,6 +47,8 @@ pub fn rewrite(entries: [Str], candidates: [Notation], target: Notation) -> Repo
     and target.flaw() is none
     and every candidate in candidates { candidate.flaw() is none }
 
+  claim never panics
+  claim terminates
   claim succeeds == (is_usable and any candidate in candidates { fits(candidate, entries) })
   claim if is_usable and fails {
     fails :conflict(found) and found == explain(entries, candidates)

@@ -30,14 +30,10 @@ pub const lakhs: Grouping = Grouping { other_size: 2 }                  // 12,34
 pub const myriads: Grouping = Grouping { last_size: 4, other_size: 4 }  // 1,2345,6789
 
 pub const latin_digits: DigitSet = digits.latin
-pub const arabic_digits: DigitSet = digit_set("٠١٢٣٤٥٦٧٨٩")
-pub const persian_digits: DigitSet = digit_set("۰۱۲۳۴۵۶۷۸۹")
-pub const devanagari_digits: DigitSet = digit_set("०१२३४५६७८९")
-pub const bengali_digits: DigitSet = digit_set("০১২৩৪৫৬৭৮৯")
-
-fn digit_set(zero_to_nine: Str) -> DigitSet {
-  DigitSet.from_text(zero_to_nine) else panic("a digit set has ten characters")
-}
+pub const arabic_digits: DigitSet = DigitSet.from_text("٠١٢٣٤٥٦٧٨٩") else panic("ten digits")
+pub const persian_digits: DigitSet = DigitSet.from_text("۰۱۲۳۴۵۶۷۸۹") else panic("ten digits")
+pub const devanagari_digits: DigitSet = DigitSet.from_text("०१२३४५६७८९") else panic("ten digits")
+pub const bengali_digits: DigitSet = DigitSet.from_text("০১২৩৪৫৬৭৮৯") else panic("ten digits")
 
 // A narrow no-break space, a no-break space, a thin space and an ordinary one.
 const spaces: List<Char> = ['\u{202f}', '\u{a0}', '\u{2009}', ' ']
