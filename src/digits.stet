@@ -1,5 +1,7 @@
 // Digits, and the characters that a script writes them with.
 
+import ./grammar { has_no_repeat }
+
 pub type Digit = u8 where it <= 9
 
 // The characters for 0 to 9, in that order. They needn't be neighbors in Unicode.
@@ -17,6 +19,8 @@ pub fn DigitSet.from_text(zero_to_nine: Str) -> DigitSet? {
 internal fn DigitSet.has(self, char: Char) -> Bool { @chars.has(char) }
 
 internal fn DigitSet.is_distinct(self) -> Bool {
+  claim result == has_no_repeat(self)
+
   every i in 0..10 {
     every j in 0..i { @chars[i] != @chars[j] }
   }

@@ -1,6 +1,7 @@
 // A way of writing numbers, and the faults that would let one text mean two things in it.
 
 import ./digits { DigitSet, latin }
+import ./grammar { is_usable }
 import ./grouping { Grouping }
 import ./sign {
   Sign, is_padding, minus, parentheses, plus, trailing_minus, typeset_minus, unsigned,
@@ -41,6 +42,8 @@ fn Notation.has_numeral_in(self, sign: Sign) -> Bool {
 
 // Returns a reason why this notation can't be used, if there is one.
 pub fn Notation.flaw(self) -> Flaw? {
+  claim (result is none) == is_usable(self)
+
   if not @digits.is_distinct() { return :repeated_digit }
   if @digits.has(@decimal_mark) or @group_marks.any(mark => @digits.has(mark)) {
     return :mark_is_digit

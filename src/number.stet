@@ -4,6 +4,7 @@
 part proofs/number
 
 import ./digits { Digit, DigitSet }
+import ./grammar { has_sign, is_sign, is_usable }
 import ./notation { Notation }
 import ./sign { is_padding }
 
@@ -77,6 +78,10 @@ fn is_written_in_groups(notation: Notation, whole: [Digit]) -> Bool {
 // Returns none if the text contradicts the notation.
 pub fn parse(notation: Notation, text: [Char]) -> Number? {
   claim if result is some(number) { has_digits_of(notation, text, number) }
+  claim if is_usable(notation) and result is some(number) {
+    has_sign(notation, text, notation.negatives) == number.is_negative
+      and has_sign(notation, text, notation.positives) != number.is_negative
+  }
 
   start = try text.find_where(char => notation.is_numeral(char))
   last = try text.find_last_where(char => notation.is_numeral(char))
@@ -93,6 +98,11 @@ pub fn parse(notation: Notation, text: [Char]) -> Number? {
 
 // Returns whether the sign is negative, or none if the notation has no such sign.
 fn parse_sign(notation: Notation, before: [Char], after: [Char]) -> Bool? {
+  claim (result == false) == is_sign(notation.positives, before, after)
+  claim if is_usable(notation) {
+    (result == true) == is_sign(notation.negatives, before, after)
+  }
+
   if notation.positives.any(sign => sign.matches(before, after)) { return false }
   if notation.negatives.any(sign => sign.matches(before, after)) { return true }
   none
