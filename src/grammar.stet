@@ -4,6 +4,7 @@
 // `is_padding`, which is a list of characters, and is tested on all of Unicode.
 
 import ./digits { DigitSet }
+import ./grouping { GroupSize }
 import ./notation { Notation }
 import ./sign { Sign, is_padding }
 
@@ -61,4 +62,16 @@ pub spec fn are_usable_signs(notation: Notation, signs: [Sign]) -> Bool {
     has_no_numeral(notation, chars_of(sign.before))
       and has_no_numeral(notation, chars_of(sign.after))
   }
+}
+
+// The digits, with a mark before the last group and before each of the others but the first.
+pub spec fn in_groups(
+  digits: [Char],
+  mark: Char,
+  last_size: GroupSize,
+  other_size: GroupSize,
+) -> [Char] {
+  if digits.size <= last_size { return digits }
+  start = digits.size - last_size
+  in_groups(digits[..start], mark, other_size, other_size) + [mark] + digits[start..]
 }

@@ -1,5 +1,9 @@
 // Where the group marks go in the whole part of a number.
 
+part proofs/grouping
+
+import ./grammar { in_groups }
+
 pub type GroupSize = Int where it >= 1
 
 pub data Grouping {
@@ -19,6 +23,8 @@ fn Grouping.starts_group(self, remaining: Size) -> Bool {
 }
 
 internal fn Grouping.insert_marks(self, digits: [Char], mark: Char) -> List<Char> {
+  claim result == in_groups(digits, mark, @last_size, @other_size)
+
   // Only marks are added, and only between digits.
   claim result.filter(char => char != mark) == digits.filter(char => char != mark)
   claim every char in result { char == mark or digits.has(char) }
@@ -26,12 +32,23 @@ internal fn Grouping.insert_marks(self, digits: [Char], mark: Char) -> List<Char
   claim if digits.size > @last_size { result.size > digits.size }
 
   var grouped = List<Char>()
+  spec var group_start = 0
   for at, digit in digits {
     invariant if 0 < digits.size - @last_size < at { grouped.size > at }
+    invariant 0 <= group_start <= at and (at == 0 or group_start < at)
+    invariant grouped == before_group(self, digits[..group_start], mark) + digits[group_start..at]
+    invariant at == 0 or is_in_step(self, digits.size, group_start, at)
 
-    if at > 0 and @starts_group(digits.size - at) { grouped.push(mark) }
+    proof next_digit(self, digits.size, group_start, at)
+    if at > 0 and @starts_group(digits.size - at) {
+      proof ends_group(self, digits[..at], mark, group_start, @other_size)
+      spec group_start = at
+      grouped.push(mark)
+    }
+
     grouped.push(digit)
   }
 
+  proof ends_group(self, digits, mark, group_start, @last_size)
   grouped
 }
