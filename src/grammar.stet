@@ -8,6 +8,78 @@ import ./grouping { GroupSize }
 import ./notation { Notation }
 import ./sign { Sign, is_padding }
 
+// Whether the text can be cut into the parts of a number.
+pub spec fn is_number(notation: Notation, text: [Char]) -> Bool {
+  opaque
+
+  any end in 0..=text.size {
+    any point in 0..=end {
+      any start in 0..=point { has_parts_at(notation, text, start, point, end) }
+    }
+  }
+}
+
+// Whether `start..point` is a whole part, `point..end` is a fraction, and the rest is a sign.
+pub spec fn has_parts_at(
+  notation: Notation,
+  text: [Char],
+  start: Int,
+  point: Int,
+  end: Int,
+) -> Bool {
+  opaque
+
+  require 0 <= start <= point <= end <= text.size
+
+  before = text[..start]
+  whole = text[start..point]
+  fraction = text[point..end]
+  after = text[end..]
+  has_digit = whole.size > 0 or fraction.size > 1
+  is_like_a_price = fraction.size == 1 and visible(after).size > 0  // "5.-"
+
+  is_whole_part(notation, whole)
+    and is_fraction(notation, fraction)
+    and (is_sign(notation.positives, before, after) or is_sign(notation.negatives, before, after))
+    and has_digit
+    and not is_like_a_price
+}
+
+pub spec fn is_whole_part(notation: Notation, text: [Char]) -> Bool {
+  pattern = notation.grouping
+  if are_digits(notation, text) {
+    return not (pattern.is_required and takes_marks(notation, text))
+  }
+
+  // "0,123"
+  is_like_a_fraction = text.size == pattern.last_size + 2 and text[0] == notation.digits.chars[0]
+  is_grouped(notation, text, pattern.last_size) and not is_like_a_fraction
+}
+
+// Whether these digits would be written with group marks.
+pub spec fn takes_marks(notation: Notation, digits: [Char]) -> Bool {
+  notation.group_marks.size > 0
+    and digits.size >= max(notation.grouping.last_size + 1, notation.grouping.min_digits)
+    and digits[0] != notation.digits.chars[0]
+}
+
+// Whether the text is one group, which may be short, or is groups, a mark and a full group.
+pub spec fn is_grouped(notation: Notation, text: [Char], last_size: GroupSize) -> Bool {
+  if text.size <= last_size { return text.size > 0 and are_digits(notation, text) }
+  mark_at = text.size - last_size - 1
+  is_grouped(notation, text[..mark_at], notation.grouping.other_size)
+    and notation.group_marks.has(text[mark_at])
+    and are_digits(notation, text[mark_at + 1..])
+}
+
+pub spec fn is_fraction(notation: Notation, text: [Char]) -> Bool {
+  text.size == 0 or (text[0] == notation.decimal_mark and are_digits(notation, text[1..]))
+}
+
+pub spec fn are_digits(notation: Notation, text: [Char]) -> Bool {
+  every char in text { is_digit(notation, char) }
+}
+
 pub spec fn chars_of(text: Str) -> [Char] { text.chars.remaining() }
 
 pub spec fn is_digit(notation: Notation, char: Char) -> Bool { notation.digits.chars.has(char) }

@@ -1,10 +1,14 @@
 // Reads and writes one number in one notation. A number stays a list of digits throughout, so
 // there's nothing to round and no limit on its length.
 
-part proofs/number
+part proofs/number, proofs/groups, proofs/parts
 
 import ./digits { Digit, DigitSet }
-import ./grammar { has_sign, is_sign, is_usable }
+import ./grammar {
+  are_digits, chars_of, has_no_numeral, has_parts_at, has_sign, in_groups, is_digit, is_fraction,
+  is_grouped, is_number, is_numeral, is_sign, is_usable, is_whole_part, takes_marks, visible,
+}
+import ./grouping { GroupSize }
 import ./notation { Notation }
 import ./sign { is_padding }
 
@@ -77,12 +81,14 @@ fn is_written_in_groups(notation: Notation, whole: [Digit]) -> Bool {
 
 // Returns none if the text contradicts the notation.
 pub fn parse(notation: Notation, text: [Char]) -> Number? {
+  claim if is_usable(notation) { (result is not none) == is_number(notation, text) }
   claim if result is some(number) { has_digits_of(notation, text, number) }
   claim if is_usable(notation) and result is some(number) {
     has_sign(notation, text, notation.negatives) == number.is_negative
       and has_sign(notation, text, notation.positives) != number.is_negative
   }
 
+  proof if is_usable(notation) { search_finds_parts(notation, text) }
   start = try text.find_where(char => notation.is_numeral(char))
   last = try text.find_last_where(char => notation.is_numeral(char))
   after = text[last + 1..]
@@ -110,6 +116,7 @@ fn parse_sign(notation: Notation, before: [Char], after: [Char]) -> Bool? {
 
 fn parse_unsigned(notation: Notation, text: [Char], is_negative: Bool) -> Number? {
   claim if result is some(number) { has_digits_of(notation, text, number) }
+  claim if is_usable(notation) { (result is not none) == is_unsigned(notation, text) }
 
   mark_at = text.find(notation.decimal_mark) else text.size
   whole = try parse_whole(notation, text[..mark_at])
@@ -125,7 +132,11 @@ fn parse_fraction(notation: Notation, text: [Char]) -> List<Digit>? {
 }
 
 fn parse_whole(notation: Notation, text: [Char]) -> List<Digit>? {
+  claim if is_usable(notation) { (result is not none) == is_whole_part(notation, text) }
+  claim if is_usable(notation) and result is some(whole) { whole.is_empty() == text.is_empty() }
+
   whole = notation.digits.values_in(text)
+  proof digits_spell_back(notation, text)
   fits = if whole.size == text.size {
     not (notation.grouping.is_required and is_written_in_groups(notation, whole))
   } else {
@@ -138,6 +149,18 @@ fn parse_whole(notation: Notation, text: [Char]) -> List<Digit>? {
 // Whether the text is these digits, with a group mark wherever the pattern has one and nowhere
 // else.
 fn is_well_grouped(notation: Notation, text: [Char], whole: [Digit]) -> Bool {
+  claim if is_usable(notation)
+      and whole == notation.digits.digits_of(text)
+      and not are_digits(notation, text) {
+    result == is_whole_part(notation, text)
+  }
+
+  proof digits_spell_back(notation, text)
+  proof if is_usable(notation) {
+    grouped_is_rewritten(notation, text, notation.grouping.last_size)
+    lone_first_digit(notation, text)
+  }
+
   mark = notation.group_marks.first() else return false
 
   // Nobody writes 123 as 0,123, so that's evidence of a decimal mark.
