@@ -1,7 +1,10 @@
-// Compares the package with the model on every short text.
+// Compares the package with the model on every short text, and on longer ones that are nearly
+// right.
 
 import ../digit_detective { rewrite }
-import ../notations { Grouping, Notation, english, french, plain }
+import ../notations {
+  Grouping, Notation, common, english, french, lakhs, myriads, plain, thousands,
+}
 import ./model { model_value }
 
 fn expect_agreement(notation: Notation, alphabet: Str, max_size: Int) {
@@ -32,4 +35,28 @@ test "every arrangement of digits and marks" {
     Grouping { last_size: 1, other_size: 2, min_digits: 3, is_required: true },
   )
   expect_agreement(Notation { ..english, grouping }, "07.,", 7)
+}
+
+// Fourteen characters hold three full groups of four.
+test "every placing of marks among groups of the usual sizes" {
+  expect_agreement(Notation { ..english, grouping: each(thousands, lakhs, myriads) }, "7,", 14)
+}
+
+test "every slip of one character in a long number, in each common notation" {
+  notation = each(common)
+  value = each("-100234567890123.4500", "1000000000987")
+  chars = rewrite([value], [plain], notation).texts()[0].char_list()
+  expect model_value(Text.from_chars(chars), notation) == value
+
+  mark = notation.group_marks[notation.group_marks.size - 1]
+  strays = [mark, notation.decimal_mark, notation.digits.chars[0], '-', '๑']
+  for at in 0..=chars.size {
+    (before, after) = (Text.from_chars(chars[..at]), chars[at..])
+    for kept in [after, after[min(1, after.size)..]] {
+      for added in strays.map(stray => "{stray}") + [""] {
+        text = "{before}{added}{Text.from_chars(kept)}"
+        expect (text, value_of(text, notation)) == (text, model_value(text, notation))
+      }
+    }
+  }
 }

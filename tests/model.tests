@@ -1,9 +1,10 @@
 // A slow, plain reader to compare the package with. It calls none of the package's code.
 
+import unicode
 import ../notations { Notation, Sign }
 
 // Returns the entry in the form "-1234.50", or none if the notation has no such number. The only
-// padding that it knows is the ASCII space.
+// padding that it knows is white space.
 pub fn model_value(entry: Str, notation: Notation) -> Text? {
   for (signs, prefix) in [(notation.positives, ""), (notation.negatives, "-")] {
     for sign in signs {
@@ -15,9 +16,9 @@ pub fn model_value(entry: Str, notation: Notation) -> Text? {
 }
 
 fn signed_value(entry: Str, sign: Sign, notation: Notation) -> Text? {
-  rest = try entry.trim().strip_prefix(sign.before.trim())
+  rest = try unicode.trim(entry).strip_prefix(sign.before.trim())
   var shape = ""
-  for char in (try rest.strip_suffix(sign.after.trim())).trim().chars {
+  for char in unicode.trim(try rest.strip_suffix(sign.after.trim())).chars {
     shape.add(try in_english(char, notation))
   }
 
