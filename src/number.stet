@@ -1,20 +1,26 @@
 // Reads and writes one number in one notation. A number stays a list of digits throughout, so
 // there's nothing to round and no limit on its length.
 
-part proofs/number, proofs/groups, proofs/parts
+part proofs/number, proofs/groups, proofs/parts, proofs/spelling
 
 import ./digits { Digit, DigitSet }
 import ./grammar {
-  are_digits, chars_of, has_no_numeral, has_parts_at, has_sign, in_groups, is_digit, is_fraction,
-  is_grouped, is_number, is_numeral, is_sign, is_usable, is_whole_part, takes_marks, visible,
+  are_digits, chars_of, has_no_numeral, has_no_repeat, has_parts_at, has_sign, in_groups, is_digit,
+  is_fraction, is_grouped, is_number, is_numeral, is_sign, is_usable, is_whole_part, takes_marks,
+  visible,
 }
 import ./grouping { GroupSize }
+import ./value { Value, first_sign, fraction_spelling, meaning, spelling, whole_spelling }
 import ./notation { Notation }
 import ./sign { is_padding }
 
 // Leading and trailing zeros are kept, so 1.5 and 1.50 are different Numbers.
 pub data Number { is_negative: Bool, whole: List<Digit>, fraction: List<Digit> }
   where whole.size > 0 or fraction.size > 0
+
+pub spec fn Number.value(self) -> Value {
+  Value { is_negative: @is_negative, whole: @whole, fraction: @fraction }
+}
 
 // The text's digits before its decimal mark are the number's whole part, and the rest are its
 // fraction.
@@ -27,6 +33,7 @@ pub spec fn has_digits_of(notation: Notation, text: [Char], number: Number) -> B
 pub fn write(notation: Notation, number: Number) -> List<Char> {
   proved require notation.flaw() is none
 
+  claim result == spelling(notation, number.value())
   claim parse(notation, result) == number
 
   sign = if number.is_negative { notation.negatives[0] } else { notation.positives[0] }
@@ -36,6 +43,8 @@ pub fn write(notation: Notation, number: Number) -> List<Char> {
 fn write_unsigned(notation: Notation, number: Number) -> List<Char> {
   proved require notation.flaw() is none
 
+  claim result
+    == whole_spelling(notation, number.whole) + fraction_spelling(notation, number.fraction)
   claim parse_unsigned(notation, result, number.is_negative) == number
   claim result.first() is some(first) and notation.is_numeral(first)
   claim result.last() is some(last) and notation.digits.has(last)
@@ -50,6 +59,7 @@ fn write_unsigned(notation: Notation, number: Number) -> List<Char> {
 fn write_whole(notation: Notation, whole: [Digit]) -> List<Char> {
   proved require notation.flaw() is none
 
+  claim result == whole_spelling(notation, whole)
   claim parse_whole(notation, result) is some(parsed) and parsed == whole
   claim not result.has(notation.decimal_mark)
   claim result.is_empty() == whole.is_empty()

@@ -54,7 +54,14 @@ proof fn found_parts_fit(notation: Notation, text: [Char]) {
   point = point_in(notation, body)
   prove body[..point] == text[start..start + point] and body[point..] == text[start + point..end]
   unfold has_parts_at(notation, text, start, start + point, end)
-  prove has_parts_at(notation, text, start, start + point, end)
+  parts_make_number(notation, text, start, start + point, end)
+}
+
+proof fn parts_make_number(notation: Notation, text: [Char], start: Int, point: Int, end: Int) {
+  require 0 <= start <= point <= end <= text.size, has_parts_at(notation, text, start, point, end)
+
+  claim is_number(notation, text)
+
   unfold is_number(notation, text)
 }
 
@@ -86,7 +93,7 @@ proof fn parts_make_unsigned(notation: Notation, whole: [Char], fraction: [Char]
 
   spec body = whole + fraction
 
-  claim is_unsigned(notation, body)
+  claim is_unsigned(notation, body) and not whole.has(notation.decimal_mark)
   claim is_numeral(notation, body[0]) and is_numeral(notation, body[body.size - 1])
   claim (body[body.size - 1] == notation.decimal_mark) == (fraction.size == 1)
 
