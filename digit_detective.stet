@@ -11,7 +11,9 @@ must be proved
 import ./notations { Flaw, Notation }
 import ./src/conflict { explain }
 import ./src/evidence { find_clues, is_needed, is_ruled_out }
-import ./src/reading { all_agree, contradicts, convert, fits, is_blank, number_in }
+import ./src/grammar { is_usable }
+import ./src/reading { all_agree, contradicts, convert, fits }
+import ./src/value { could_be_in, is_only_padding, is_rewriting }
 
 pub type Clue = evidence.Clue
 pub type Conflict = conflict.Conflict
@@ -43,19 +45,19 @@ pub Refusal is Shown {
 // Rules out each candidate that an entry contradicts, and rewrites in the target notation each
 // entry that the survivors agree on.
 pub fn rewrite(entries: [Str], candidates: [Notation], target: Notation) -> Report fails Refusal {
-  spec is_usable = candidates.size > 0
-    and target.flaw() is none
-    and every candidate in candidates { candidate.flaw() is none }
+  spec are_usable = candidates.size > 0
+    and is_usable(target)
+    and every candidate in candidates { is_usable(candidate) }
 
   claim never panics
   claim terminates
-  claim succeeds == (is_usable and any candidate in candidates { fits(candidate, entries) })
-  claim if is_usable and fails {
+  claim succeeds == (are_usable and any candidate in candidates { could_be_in(entries, candidate) })
+  claim if are_usable and fails {
     fails :conflict(found) and found == explain(entries, candidates)
   }
 
   claim if succeeds {
-    result.survivors == candidates.filter(candidate => fits(candidate, entries))
+    result.survivors == candidates.filter(candidate => could_be_in(entries, candidate))
   }
 
   claim if succeeds {
@@ -64,18 +66,18 @@ pub fn rewrite(entries: [Str], candidates: [Notation], target: Notation) -> Repo
 
   claim if succeeds {
     every index, entry in entries {
-      (result.outcomes[index] is :blank) == is_blank(entry)
+      (result.outcomes[index] is :blank) == is_only_padding(entry)
         and (result.outcomes[index] is :converted(_))
-          == (not is_blank(entry) and all_agree(entry, result.survivors))
+          == (not is_only_padding(entry) and all_agree(entry, result.survivors))
     }
   }
 
   // Whichever candidate the batch was really written in, no number is changed.
   claim if succeeds {
     every index, entry in entries {
-      if result.outcomes[index] is :converted(text) and number_in(text, target) returns written {
+      if result.outcomes[index] is :converted(text) {
         every source in candidates {
-          if fits(source, entries) { written == number_in(entry, source) }
+          if could_be_in(entries, source) { is_rewriting(entry, source, text, target) }
         }
       }
     }
@@ -113,7 +115,7 @@ pub fn rewrite(entries: [Str], candidates: [Notation], target: Notation) -> Repo
 }
 
 fn refuse_if_flawed(given: Notation) fails Refusal {
-  claim fails == (given.flaw() is not none)
+  claim fails == not is_usable(given)
 
   if given.flaw() is some(flaw) { fail :flawed_notation(given.name, flaw) }
 }

@@ -31,7 +31,7 @@ pub spec fn has_digits_of(notation: Notation, text: [Char], number: Number) -> B
 }
 
 pub fn write(notation: Notation, number: Number) -> List<Char> {
-  proved require notation.flaw() is none
+  proved require is_usable(notation)
 
   claim result == spelling(notation, number.value())
   claim parse(notation, result) == number
@@ -41,7 +41,7 @@ pub fn write(notation: Notation, number: Number) -> List<Char> {
 }
 
 fn write_unsigned(notation: Notation, number: Number) -> List<Char> {
-  proved require notation.flaw() is none
+  proved require is_usable(notation)
 
   claim result
     == whole_spelling(notation, number.whole) + fraction_spelling(notation, number.fraction)
@@ -57,7 +57,7 @@ fn write_unsigned(notation: Notation, number: Number) -> List<Char> {
 }
 
 fn write_whole(notation: Notation, whole: [Digit]) -> List<Char> {
-  proved require notation.flaw() is none
+  proved require is_usable(notation)
 
   claim result == whole_spelling(notation, whole)
   claim parse_whole(notation, result) is some(parsed) and parsed == whole

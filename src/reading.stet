@@ -1,8 +1,10 @@
 // What one entry says about a notation, and what becomes of it once the survivors are known.
 
+import ./grammar { chars_of, is_number, is_usable }
 import ./notation { Notation }
-import ./number { Number, parse, write }
+import ./number { Number, parse, spelling_means_its_value, write }
 import ./sign { is_padding }
+import ./value { could_be_in, is_against, is_only_padding, is_rewriting, meaning, spelling }
 
 // What an entry would become if it were in the notation with this name.
 pub data Reading { notation: Text, text: Text }
@@ -10,35 +12,52 @@ pub data Reading { notation: Text, text: Text }
 // An ambiguous entry has a reading for each surviving notation.
 pub type Outcome = converted(Text) | ambiguous(List<Reading>) | blank
 
-pub fn number_in(entry: Str, notation: Notation) -> Number? { parse(notation, entry.char_list()) }
+pub fn number_in(entry: Str, notation: Notation) -> Number? {
+  claim if is_usable(notation) { (result is not none) == is_number(notation, chars_of(entry)) }
+  claim if is_usable(notation) and result is some(number) {
+    meaning(notation, chars_of(entry)) == number.value()
+  }
 
-pub fn is_blank(entry: Str) -> Bool { entry.char_list().all(is_padding) }
+  parse(notation, entry.char_list())
+}
+
+pub fn is_blank(entry: Str) -> Bool {
+  claim result == is_only_padding(entry)
+
+  entry.char_list().all(is_padding)
+}
 
 pub fn contradicts(entry: Str, notation: Notation) -> Bool {
+  claim if is_usable(notation) { result == is_against(entry, notation) }
+
   number_in(entry, notation) is none and not is_blank(entry)
 }
 
 pub fn fits(notation: Notation, entries: [Str]) -> Bool {
+  claim if is_usable(notation) { result == could_be_in(entries, notation) }
+
   not entries.any(entry => contradicts(entry, notation))
 }
 
 // Whether the notations all read the same number in the entry, down to its zeros.
 pub spec fn all_agree(entry: Str, notations: [Notation]) -> Bool {
   every one in notations {
-    every other in notations { number_in(entry, one) == number_in(entry, other) }
+    every other in notations {
+      meaning(one, chars_of(entry)) == meaning(other, chars_of(entry))
+    }
   }
 }
 
 pub fn convert(entry: Str, survivors: [Notation], target: Notation) -> Outcome {
-  proved require survivors.size > 0 and target.flaw() is none
-  proved require every survivor in survivors { not contradicts(entry, survivor) }
+  proved require survivors.size > 0 and is_usable(target)
+  proved require every survivor in survivors {
+    is_usable(survivor) and not is_against(entry, survivor)
+  }
 
-  claim (result is :blank) == is_blank(entry)
-  claim (result is :converted(_)) == (not is_blank(entry) and all_agree(entry, survivors))
+  claim (result is :blank) == is_only_padding(entry)
+  claim (result is :converted(_)) == (not is_only_padding(entry) and all_agree(entry, survivors))
   claim if result is :converted(text) {
-    if number_in(text, target) returns written {
-      every survivor in survivors { written == number_in(entry, survivor) }
-    }
+    every survivor in survivors { is_rewriting(entry, survivor, text, target) }
   }
 
   if is_blank(entry) { return :blank }
@@ -52,9 +71,12 @@ pub fn convert(entry: Str, survivors: [Notation], target: Notation) -> Outcome {
 }
 
 fn text_of(number: Number, target: Notation) -> Text {
-  proved require target.flaw() is none
+  proved require is_usable(target)
 
+  claim chars_of(result) == spelling(target, number.value())
+  claim meaning(target, chars_of(result)) == number.value()
   claim number_in(result, target) == number
 
+  proof spelling_means_its_value(target, number.value())
   Text.from_chars(write(target, number))
 }

@@ -2,11 +2,30 @@
 // these. Since neither calls the reader or the writer, a claim about them needs no call to return.
 
 import ./digits { Digit }
-import ./grammar { chars_of, has_sign, in_groups, is_number, takes_marks }
+import ./grammar { chars_of, has_sign, in_groups, is_number, takes_marks, visible }
 import ./notation { Notation }
 import ./sign { Sign, unsigned }
 
 pub spec data Value { is_negative: Bool, whole: List<Digit>, fraction: List<Digit> }
+
+// Whether the entry is neither blank nor a number in this notation.
+pub spec fn is_against(entry: Str, notation: Notation) -> Bool {
+  not is_only_padding(entry) and not is_number(notation, chars_of(entry))
+}
+
+pub spec fn is_only_padding(entry: Str) -> Bool { visible(chars_of(entry)).size == 0 }
+
+pub spec fn could_be_in(entries: [Str], notation: Notation) -> Bool {
+  every entry in entries { not is_against(entry, notation) }
+}
+
+// Whether the text means in the target notation what the entry does in the source, and is written
+// as the target writes it.
+pub spec fn is_rewriting(entry: Str, source: Notation, text: Str, target: Notation) -> Bool {
+  meaning(source, chars_of(entry)) is some(value)
+    and meaning(target, chars_of(text)) == value
+    and chars_of(text) == spelling(target, value)
+}
 
 pub spec fn meaning(notation: Notation, text: [Char]) -> Value? {
   opaque
