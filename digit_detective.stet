@@ -12,7 +12,7 @@ import ./notations { Flaw, Notation }
 import ./src/conflict { explain }
 import ./src/evidence { find_clues, is_needed, is_ruled_out }
 import ./src/grammar { is_usable }
-import ./src/reading { all_agree, contradicts, convert, fits }
+import ./src/reading { all_agree, are_rival_readings, contradicts, convert, fits }
 import ./src/value { could_be_in, is_only_padding, is_rewriting }
 
 pub type Clue = evidence.Clue
@@ -79,6 +79,15 @@ pub fn rewrite(entries: [Str], candidates: [Notation], target: Notation) -> Repo
         every source in candidates {
           if could_be_in(entries, source) { is_rewriting(entry, source, text, target) }
         }
+      }
+    }
+  }
+
+  // An entry in doubt comes with what each survivor would have made of it.
+  claim if succeeds {
+    every index, entry in entries {
+      if result.outcomes[index] is :ambiguous(readings) {
+        are_rival_readings(readings, entry, result.survivors, target)
       }
     }
   }

@@ -48,6 +48,21 @@ pub spec fn all_agree(entry: Str, notations: [Notation]) -> Bool {
   }
 }
 
+// Whether there's a reading for each survivor, in order, and the readings aren't all the same.
+pub spec fn are_rival_readings(
+  readings: [Reading],
+  entry: Str,
+  survivors: [Notation],
+  target: Notation,
+) -> Bool {
+  readings.size == survivors.size
+    and readings.any(reading => reading.text != readings[0].text)
+    and every at, reading in readings {
+      reading.notation == survivors[at].name
+        and is_rewriting(entry, survivors[at], reading.text, target)
+    }
+}
+
 pub fn convert(entry: Str, survivors: [Notation], target: Notation) -> Outcome {
   proved require survivors.size > 0 and is_usable(target)
   proved require every survivor in survivors {
@@ -59,6 +74,8 @@ pub fn convert(entry: Str, survivors: [Notation], target: Notation) -> Outcome {
   claim if result is :converted(text) {
     every survivor in survivors { is_rewriting(entry, survivor, text, target) }
   }
+
+  claim if result is :ambiguous(readings) { are_rival_readings(readings, entry, survivors, target) }
 
   if is_blank(entry) { return :blank }
   numbers =
