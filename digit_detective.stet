@@ -10,9 +10,9 @@ must be proved
 
 import ./notations { Flaw, Notation }
 import ./src/conflict { explain }
-import ./src/evidence { find_clues, is_needed, is_ruled_out }
+import ./src/evidence { are_decisive, find_clues, survivors_need_no_clues }
 import ./src/grammar { is_usable }
-import ./src/reading { all_agree, are_rival_readings, contradicts, convert, fits }
+import ./src/reading { all_agree, are_rival_readings, convert, fits }
 import ./src/value { could_be_in, is_only_padding, is_rewriting }
 
 pub type Clue = evidence.Clue
@@ -93,22 +93,7 @@ pub fn rewrite(entries: [Str], candidates: [Notation], target: Notation) -> Repo
   }
 
   // The clues are entries of the batch, they rule out all that it does, and each is needed.
-  claim if succeeds {
-    every clue in result.clues {
-      clue.index < entries.size
-        and entries[clue.index] == clue.text
-        and is_needed(clue, result.clues)
-        and every ruled in clue.rules_out {
-          candidates.has(ruled) and contradicts(entries[clue.index], ruled)
-        }
-    }
-  }
-
-  claim if succeeds {
-    every candidate in candidates {
-      result.survivors.has(candidate) or is_ruled_out(candidate, result.clues)
-    }
-  }
+  claim if succeeds { are_decisive(result.clues, entries, candidates) }
 
   if candidates.is_empty() { fail :no_candidates }
   for candidate in candidates { refuse_if_flawed(candidate) }
@@ -118,7 +103,10 @@ pub fn rewrite(entries: [Str], candidates: [Notation], target: Notation) -> Repo
   if survivors.is_empty() { fail :conflict(explain(entries, candidates)) }
 
   // The survivors are left out, since finding nothing against one takes a pass over the batch.
-  clues = find_clues(entries, candidates.filter(candidate => not survivors.has(candidate)))
+  ruled_out = candidates.filter(candidate => not survivors.has(candidate))
+  prove ruled_out == candidates.filter(candidate => not could_be_in(entries, candidate))
+  clues = find_clues(entries, ruled_out)
+  proof survivors_need_no_clues(clues, entries, candidates)
   outcomes = entries.map(entry => convert(entry, survivors, target))
   Report { outcomes, survivors, clues }
 }
