@@ -9,7 +9,7 @@ must terminate
 must be proved
 
 import ./notations { Flaw, Notation }
-import ./src/conflict { explain }
+import ./src/conflict { explain, is_explained, leaves_no_candidate }
 import ./src/evidence { are_decisive, find_clues, survivors_need_no_clues }
 import ./src/grammar { is_usable }
 import ./src/reading { all_agree, are_rival_readings, convert, fits }
@@ -53,7 +53,9 @@ pub fn rewrite(entries: [Str], candidates: [Notation], target: Notation) -> Repo
   claim terminates
   claim succeeds == (are_usable and any candidate in candidates { could_be_in(entries, candidate) })
   claim if are_usable and fails {
-    fails :conflict(found) and found == explain(entries, candidates)
+    fails :conflict(found)
+      and is_explained(found, entries, candidates)
+      and leaves_no_candidate(found, candidates)
   }
 
   claim if succeeds {

@@ -1,8 +1,12 @@
 // Explains why no notation fits a batch.
 
-import ./evidence { Clue, find_clues, is_needed, is_ruled_out }
+part proofs/conflict
+
+import ./evidence { Clue, are_decisive, find_clues, is_accurate, is_contradicted, is_ruled_out }
+import ./grammar { is_usable }
 import ./notation { Notation }
-import ./reading { contradicts, fits }
+import ./reading { contradicts }
+import ./value { could_be_in, is_against }
 
 // A message names this many entries of a list, and counts the rest.
 const max_entries_in_message = 5
@@ -22,69 +26,143 @@ pub data Conflict {
   outliers: List<Entry>,
 }
 
-pub fn explain(entries: [Str], candidates: [Notation]) -> Conflict {
-  proved require candidates.size > 0
-  proved require every candidate in candidates {
-    fits(candidate, entries) returns _ and not fits(candidate, entries)
+// Whether the entries that are named really do conflict, by their texts alone.
+pub spec fn leaves_no_candidate(conflict: Conflict, candidates: [Notation]) -> Bool {
+  every candidate in candidates {
+    conflict.unreadable.any(entry => is_against(entry.text, candidate))
+      or is_contradicted(candidate, conflict.clashing)
   }
+}
 
-  // Each entry that's named is in the batch, and contradicts what it's said to.
-  claim every entry in result.unreadable {
+// Whether each field of the conflict holds what its comment says.
+pub spec fn is_explained(conflict: Conflict, entries: [Str], candidates: [Notation]) -> Bool {
+  are_just(conflict.unreadable, entries, entry => is_against_all(entry, candidates))
+    and is_closest(conflict.closest, entries, candidates)
+    and are_just(
+      conflict.outliers,
+      entries,
+      entry => is_against(entry, conflict.closest) and not is_against_all(entry, candidates),
+    )
+    and is_clash_named(conflict.clashing, entries, candidates)
+}
+
+pub spec fn is_against_all(entry: Str, candidates: [Notation]) -> Bool {
+  every candidate in candidates { is_against(entry, candidate) }
+}
+
+// Whether these are all the entries that are wanted and no others, each once and in order.
+pub spec fn are_just(named: [Entry], entries: [Str], is_wanted: fn(Str) -> Bool) -> Bool {
+  are_true = every entry in named {
     entry.index < entries.size
       and entries[entry.index] == entry.text
-      and is_unreadable(entries[entry.index], candidates)
+      and is_wanted(entries[entry.index])
   }
 
-  claim every clue in result.clashing {
-    clue.index < entries.size
-      and entries[clue.index] == clue.text
-      and is_needed(clue, result.clashing)
-      and every ruled in clue.rules_out { contradicts(entries[clue.index], ruled) }
+  are_complete = every index, text in entries {
+    not is_wanted(text) or any entry in named { entry.index == index }
   }
 
-  // Between them they leave no candidate.
-  claim result.unreadable.size > 0
-    or every candidate in candidates { is_ruled_out(candidate, result.clashing) }
-  claim candidates.has(result.closest)
+  are_true and are_complete and every at in 1..named.size { named[at - 1].index < named[at].index }
+}
+
+// Whether it's the first of the candidates that the fewest entries contradict.
+pub spec fn is_closest(closest: Notation, entries: [Str], candidates: [Notation]) -> Bool {
+  fewest = count_against(closest, entries)
+  candidates.all(other => fewest <= count_against(other, entries))
+    and any at, candidate in candidates {
+      candidate == closest
+        and every earlier in 0..at { fewest < count_against(candidates[earlier], entries) }
+    }
+}
+
+pub spec fn count_against(candidate: Notation, entries: [Str]) -> Int {
+  entries.count(entry => is_against(entry, candidate))
+}
+
+// A clash is named exactly when the readable entries leave no candidate, and it has only those.
+pub spec fn is_clash_named(clashing: [Clue], entries: [Str], candidates: [Notation]) -> Bool {
+  has_clash = every candidate in candidates {
+    any entry in entries {
+      is_against(entry, candidate) and not is_against_all(entry, candidates)
+    }
+  }
+
+  if not has_clash { return clashing.size == 0 }
+  are_decisive(clashing, entries, candidates)
+    and every clue in clashing { not is_against_all(clue.text, candidates) }
+}
+
+pub fn explain(entries: [Str], candidates: [Notation]) -> Conflict {
+  proved require candidates.size > 0 and candidates.all(is_usable)
+  proved require every candidate in candidates { not could_be_in(entries, candidate) }
+
+  claim is_explained(result, entries, candidates)
+  claim leaves_no_candidate(result, candidates)
 
   unreadable = entries_where(entries, entry => is_unreadable(entry, candidates))
+  prove are_just(unreadable, entries, entry => is_against_all(entry, candidates))
 
   // An unreadable entry would hide a clash among the others, so it's blanked, which keeps their
   // places.
   var rest = copy entries
-  for entry in unreadable {
+  for done, entry in unreadable {
     invariant rest.size == entries.size
-    invariant if unreadable.size == 0 { identical(rest, entries) }
+    invariant every at in 0..done { rest[unreadable[at].index] == "" }
     invariant every index, text in rest {
-      text == entries[index] or (text == "" and unreadable.size > 0)
+      text == entries[index] or (text == "" and is_against_all(entries[index], candidates))
     }
 
     rest[entry.index] = ""
   }
 
-  closest = candidates.min_by(candidate => rest.count(entry => contradicts(entry, candidate)))
-    else panic("there's a candidate")
+  prove is_blanked(rest, entries, candidates)
+  closest = closest_to(rest, candidates)
+  proof blanking_keeps_closest(closest, rest, entries, candidates)
   outliers = entries_where(rest, entry => contradicts(entry, closest))
-  clues = find_clues(rest, candidates)
-
-  prove if unreadable.size == 0 {
-    every candidate in candidates { is_ruled_out(candidate, clues) }
-  }
-
-  clashing = if candidates.all(candidate => is_ruled_out(candidate, clues)) { clues } else { [] }
+  proof blanking_leaves_outliers(outliers, closest, rest, entries, candidates)
+  clashing = clash_in(rest, candidates)
+  proof blanking_leaves_clash(clashing, rest, entries, candidates)
   Conflict { unreadable, clashing, closest, outliers }
 }
 
-pub fn is_unreadable(entry: Str, candidates: [Notation]) -> Bool {
+fn closest_to(entries: [Str], candidates: [Notation]) -> Notation {
+  proved require candidates.size > 0 and candidates.all(is_usable)
+
+  claim is_closest(result, entries, candidates)
+
+  candidates.min_by(candidate => count_contradictions(candidate, entries))
+    else panic("there's a candidate")
+}
+
+fn count_contradictions(candidate: Notation, entries: [Str]) -> Int {
+  proved require is_usable(candidate)
+
+  claim result == count_against(candidate, entries)
+
+  entries.count(entry => contradicts(entry, candidate))
+}
+
+fn clash_in(entries: [Str], candidates: [Notation]) -> List<Clue> {
+  proved require candidates.all(is_usable)
+
+  claim if candidates.any(candidate => could_be_in(entries, candidate)) {
+    result.size == 0
+  } else {
+    are_decisive(result, entries, candidates)
+  }
+
+  clues = find_clues(entries, candidates)
+  if candidates.all(candidate => is_ruled_out(candidate, clues)) { clues } else { [] }
+}
+
+fn is_unreadable(entry: Str, candidates: [Notation]) -> Bool {
+  claim if candidates.all(is_usable) { result == is_against_all(entry, candidates) }
+
   candidates.all(candidate => contradicts(entry, candidate))
 }
 
 fn entries_where(entries: [Str], is_wanted: pure fn(Str) -> Bool) -> List<Entry> {
-  claim every entry in result {
-    entry.index < entries.size
-      and entries[entry.index] == entry.text
-      and is_wanted(entries[entry.index])
-  }
+  claim are_just(result, entries, is_wanted)
 
   var wanted = List<Entry>()
   for index, text in entries {

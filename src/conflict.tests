@@ -38,3 +38,11 @@ test "a long list is cut short in the message, but not in the conflict" {
   expect conflict.unreadable.size == 7
   expect "{conflict}".ends_with(`"d" (index 3), "e" (index 4) or 2 more`)
 }
+
+test "the message names five outliers, and counts any more" {
+  majority = List.filled(7, "1.5"[..])
+  expect "{explain(majority + List.filled(5, "2,5"[..]), common)}".ends_with(`"2,5" (index 11)`)
+  expect "{explain(majority + List.filled(6, "2,5"[..]), common)}".ends_with(
+    `"2,5" (index 11) or 1 more`
+  )
+}

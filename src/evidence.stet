@@ -4,7 +4,7 @@ part proofs/evidence
 
 import ./grammar { is_usable }
 import ./notation { Notation }
-import ./reading { contradicts, fits }
+import ./reading { contradicts }
 import ./value { could_be_in, is_against }
 
 // An entry, its place in the batch counted from 0, and all the candidates that it contradicts.
@@ -51,59 +51,29 @@ pub fn is_ruled_out(candidate: Notation, clues: [Clue]) -> Bool {
 }
 
 // Whether some candidate would survive without this one of the clues.
-pub fn is_needed(clue: Clue, clues: [Clue]) -> Bool {
+fn is_needed(clue: Clue, clues: [Clue]) -> Bool {
   clue.rules_out.any(candidate => clues.count(other => other.rules_out.has(candidate)) == 1)
 }
 
 // Returns clues in the batch's order. None can be spared, though a shorter list may exist, since
 // finding the shortest is the set cover problem.
 pub fn find_clues(entries: [Str], candidates: [Notation]) -> List<Clue> {
-  claim every clue in result {
-    clue.index < entries.size and entries[clue.index] == clue.text
-  }
+  proved require candidates.all(is_usable)
 
-  claim every clue in result {
-    every ruled in clue.rules_out {
-      candidates.has(ruled) and contradicts(entries[clue.index], ruled)
-    }
-  }
-
-  claim every candidate in candidates {
-    is_ruled_out(candidate, result) or fits(candidate, entries)
-  }
-
-  claim every clue in result { is_needed(clue, result) }
-  claim if candidates.all(is_usable) { are_decisive(result, entries, candidates) }
+  claim are_decisive(result, entries, candidates)
 
   clues = without_spares(first_contradictions(entries, candidates).sorted_by(clue => clue.index))
-  proof if candidates.all(is_usable) { needed_clues_are_decisive(clues, entries, candidates) }
+  proof needed_clues_are_decisive(clues, entries, candidates)
   clues
 }
 
 // Takes the first entry against each candidate that isn't yet ruled out.
 fn first_contradictions(entries: [Str], candidates: [Notation]) -> List<Clue> {
-  claim every clue in result {
-    clue.index < entries.size and entries[clue.index] == clue.text
-  }
+  proved require candidates.all(is_usable)
 
-  claim every clue in result {
-    every ruled in clue.rules_out {
-      candidates.has(ruled) and contradicts(entries[clue.index], ruled)
-    }
-  }
-
+  claim every clue in result { is_accurate(clue, entries, candidates) }
   claim every candidate in candidates {
-    is_ruled_out(candidate, result) or fits(candidate, entries)
-  }
-
-  claim if candidates.all(is_usable) {
-    every clue in result { is_accurate(clue, entries, candidates) }
-  }
-
-  claim if candidates.all(is_usable) {
-    every candidate in candidates {
-      is_ruled_out(candidate, result) or could_be_in(entries, candidate)
-    }
+    is_ruled_out(candidate, result) or could_be_in(entries, candidate)
   }
 
   var clues = List<Clue>()
@@ -118,17 +88,9 @@ fn first_contradictions(entries: [Str], candidates: [Notation]) -> List<Clue> {
 
 fn clue_at(index: Size, entries: [Str], candidates: [Notation]) -> Clue {
   require index < entries.size
+  proved require candidates.all(is_usable)
 
-  claim result.index == index and result.text == entries[index]
-  claim every ruled in result.rules_out {
-    candidates.has(ruled) and contradicts(entries[index], ruled)
-  }
-
-  claim every candidate in candidates {
-    if contradicts(entries[index], candidate) { result.rules_out.has(candidate) }
-  }
-
-  claim if candidates.all(is_usable) { is_accurate(result, entries, candidates) }
+  claim result.index == index and is_accurate(result, entries, candidates)
 
   text = entries[index]
   Clue { index, text, rules_out: candidates.filter(candidate => contradicts(text, candidate)) }

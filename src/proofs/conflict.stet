@@ -1,0 +1,106 @@
+// Shows that what's found once the unreadable entries are blanked is true of the batch itself.
+
+part of conflict
+
+spec fn is_blanked(rest: [Str], entries: [Str], candidates: [Notation]) -> Bool {
+  rest.size == entries.size and every index, entry in entries {
+    if is_against_all(entry, candidates) { rest[index] == "" } else { rest[index] == entry }
+  }
+}
+
+proof fn blanking_leaves_readable(
+  rest: [Str],
+  entries: [Str],
+  candidates: [Notation],
+  notation: Notation,
+) {
+  require is_blanked(rest, entries, candidates)
+
+  claim every index, entry in entries {
+    is_against(rest[index], notation)
+      == (is_against(entry, notation) and not is_against_all(entry, candidates))
+  }
+}
+
+proof fn blanking_lowers_count(
+  rest: [Str],
+  entries: [Str],
+  candidates: [Notation],
+  candidate: Notation,
+) {
+  require is_blanked(rest, entries, candidates), candidates.has(candidate)
+
+  claim count_against(candidate, entries)
+    == count_against(candidate, rest) + entries.count(entry => is_against_all(entry, candidates))
+
+  blanking_leaves_readable(rest, entries, candidates, candidate)
+  if entries.size > 0 {
+    blanking_lowers_count(rest[..rest.size - 1], entries[..entries.size - 1], candidates, candidate)
+  }
+}
+
+proof fn blanking_keeps_closest(
+  closest: Notation,
+  rest: [Str],
+  entries: [Str],
+  candidates: [Notation],
+) {
+  require is_blanked(rest, entries, candidates), is_closest(closest, rest, candidates)
+
+  claim is_closest(closest, entries, candidates)
+
+  blanked = entries.count(entry => is_against_all(entry, candidates))
+  prove every candidate in candidates {
+    count_against(candidate, entries) == count_against(candidate, rest) + blanked
+  } by {
+    blanking_lowers_count(rest, entries, candidates, candidate)
+  }
+}
+
+proof fn blanking_leaves_outliers(
+  outliers: [Entry],
+  closest: Notation,
+  rest: [Str],
+  entries: [Str],
+  candidates: [Notation],
+) {
+  require is_blanked(rest, entries, candidates)
+  require are_just(outliers, rest, entry => is_against(entry, closest))
+
+  claim are_just(
+    outliers,
+    entries,
+    entry => is_against(entry, closest) and not is_against_all(entry, candidates),
+  )
+
+  blanking_leaves_readable(rest, entries, candidates, closest)
+}
+
+proof fn blanking_leaves_clash(
+  clashing: [Clue],
+  rest: [Str],
+  entries: [Str],
+  candidates: [Notation],
+) {
+  require is_blanked(rest, entries, candidates)
+  require if candidates.any(candidate => could_be_in(rest, candidate)) {
+    clashing.size == 0
+  } else {
+    are_decisive(clashing, rest, candidates)
+  }
+
+  claim is_clash_named(clashing, entries, candidates)
+
+  prove every candidate in candidates {
+    could_be_in(rest, candidate) != any entry in entries {
+      is_against(entry, candidate) and not is_against_all(entry, candidates)
+    }
+  } by {
+    blanking_leaves_readable(rest, entries, candidates, candidate)
+  }
+
+  prove every clue in clashing { clue.text != "" }
+  prove every clue in clashing {
+    is_accurate(clue, entries, candidates) and not is_against_all(clue.text, candidates)
+  }
+}
