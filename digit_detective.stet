@@ -52,6 +52,12 @@ pub fn rewrite(entries: [Str], candidates: [Notation], target: Notation) -> Repo
   claim never panics
   claim terminates
   claim succeeds == (are_usable and any candidate in candidates { could_be_in(entries, candidate) })
+  claim (fails :no_candidates) == candidates.is_empty()
+  claim if not are_usable and not candidates.is_empty() {
+    fails :flawed_notation(name, _)
+      and any given in candidates + [target] { given.name == name and not is_usable(given) }
+  }
+
   claim if are_usable and fails {
     fails :conflict(found)
       and is_explained(found, entries, candidates)
@@ -132,6 +138,11 @@ pub Ambiguity is Shown {
 // Returns the whole batch as text, with "" for a blank entry. It fails if any entry is ambiguous.
 pub fn Report.texts(self) -> List<Text> fails Ambiguity {
   claim fails == @outcomes.any(outcome => outcome is :ambiguous(_))
+  claim if fails Ambiguity { index, readings } {
+    @outcomes.find_where(outcome => outcome is :ambiguous(_)) == index
+      and @outcomes[index] == :ambiguous(readings)
+  }
+
   claim if succeeds {
     result.size == @outcomes.size and every index, outcome in @outcomes {
       if outcome is :converted(text) { result[index] == text } else { result[index] == "" }
