@@ -58,8 +58,8 @@ pub spec fn are_just(named: [Entry], entries: [Str], is_wanted: fn(Str) -> Bool)
       and is_wanted(entries[entry.index])
   }
 
-  are_complete = every index, text in entries {
-    not is_wanted(text) or any entry in named { entry.index == index }
+  are_complete = every index in 0..entries.size {
+    not is_wanted(entries[index]) or any entry in named { entry.index == index }
   }
 
   are_true and are_complete and every at in 1..named.size { named[at - 1].index < named[at].index }
@@ -97,10 +97,11 @@ pub fn explain(entries: [Str], candidates: [Notation]) -> Conflict {
   proved require every candidate in candidates { not could_be_in(entries, candidate) }
 
   claim is_explained(result, entries, candidates)
-  claim leaves_no_candidate(result, candidates)
+  claim leaves_no_candidate(result, candidates) by {
+    explanation_leaves_no_candidate(result, entries, candidates)
+  }
 
-  unreadable = entries_where(entries, entry => is_unreadable(entry, candidates))
-  prove are_just(unreadable, entries, entry => is_against_all(entry, candidates))
+  unreadable = unreadable_in(entries, candidates)
 
   // An unreadable entry would hide a clash among the others, so it's blanked, which keeps their
   // places.
@@ -123,6 +124,14 @@ pub fn explain(entries: [Str], candidates: [Notation]) -> Conflict {
   clashing = clash_in(rest, candidates)
   proof blanking_leaves_clash(clashing, rest, entries, candidates)
   Conflict { unreadable, clashing, closest, outliers }
+}
+
+fn unreadable_in(entries: [Str], candidates: [Notation]) -> List<Entry> {
+  proved require candidates.all(is_usable)
+
+  claim are_just(result, entries, entry => is_against_all(entry, candidates))
+
+  entries_where(entries, entry => is_unreadable(entry, candidates))
 }
 
 fn closest_to(entries: [Str], candidates: [Notation]) -> Notation {

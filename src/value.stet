@@ -10,6 +10,8 @@ pub spec data Value { is_negative: Bool, whole: List<Digit>, fraction: List<Digi
 
 // Whether the entry is neither blank nor a number in this notation.
 pub spec fn is_against(entry: Str, notation: Notation) -> Bool {
+  opaque
+
   not is_only_padding(entry) and not is_number(notation, chars_of(entry))
 }
 

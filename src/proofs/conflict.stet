@@ -1,4 +1,5 @@
-// Shows that what's found once the unreadable entries are blanked is true of the batch itself.
+// Lemmas for the claims about a conflict. Most show that what's found once the unreadable entries
+// are blanked is true of the batch itself.
 
 part of conflict
 
@@ -102,5 +103,22 @@ proof fn blanking_leaves_clash(
   prove every clue in clashing { clue.text != "" }
   prove every clue in clashing {
     is_accurate(clue, entries, candidates) and not is_against_all(clue.text, candidates)
+  }
+}
+
+proof fn explanation_leaves_no_candidate(
+  conflict: Conflict,
+  entries: [Str],
+  candidates: [Notation],
+) {
+  require is_explained(conflict, entries, candidates)
+  require every candidate in candidates { not could_be_in(entries, candidate) }
+
+  claim leaves_no_candidate(conflict, candidates)
+
+  if conflict.unreadable.size == 0 {
+    prove every entry in entries { not is_against_all(entry, candidates) }
+  } else {
+    prove is_against_all(conflict.unreadable[0].text, candidates)
   }
 }
