@@ -39,9 +39,7 @@ internal fn Grouping.insert_marks(self, digits: [Char], mark: Char) -> List<Char
     invariant grouped == before_group(self, digits[..group_start], mark) + digits[group_start..at]
     invariant at == 0 or is_in_step(self, digits.size, group_start, at)
 
-    proof next_digit(self, digits.size, group_start, at)
     if at > 0 and @starts_group(digits.size - at) {
-      proof ends_group(self, digits[..at], mark, group_start, @other_size)
       spec group_start = at
       grouped.push(mark)
     }
@@ -49,6 +47,5 @@ internal fn Grouping.insert_marks(self, digits: [Char], mark: Char) -> List<Char
     grouped.push(digit)
   }
 
-  proof ends_group(self, digits, mark, group_start, @last_size)
   grouped
 }

@@ -1,7 +1,7 @@
 // Reads and writes one number in one notation. A number stays a list of digits throughout, so
 // there's nothing to round and no limit on its length.
 
-part proofs/number, proofs/groups, proofs/parts, proofs/spelling
+part proofs/number, proofs/whole_part, proofs/parts, proofs/spelling
 
 import ./digits { Digit, DigitSet }
 import ./grammar {
@@ -10,9 +10,9 @@ import ./grammar {
   visible,
 }
 import ./grouping { GroupSize }
-import ./value { Value, first_sign, fraction_spelling, meaning, spelling, whole_spelling }
 import ./notation { Notation }
 import ./sign { is_padding }
+import ./value { Value, first_sign, fraction_spelling, meaning, spelling, whole_spelling }
 
 // Leading and trailing zeros are kept, so 1.5 and 1.50 are different Numbers.
 pub data Number { is_negative: Bool, whole: List<Digit>, fraction: List<Digit> }
@@ -146,7 +146,6 @@ fn parse_whole(notation: Notation, text: [Char]) -> List<Digit>? {
   claim if is_usable(notation) and result is some(whole) { whole.is_empty() == text.is_empty() }
 
   whole = notation.digits.values_in(text)
-  proof digits_spell_back(notation, text)
   fits = if whole.size == text.size {
     not (notation.grouping.is_required and is_written_in_groups(notation, whole))
   } else {

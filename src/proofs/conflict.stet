@@ -9,37 +9,6 @@ spec fn is_blanked(rest: [Str], entries: [Str], candidates: [Notation]) -> Bool 
   }
 }
 
-proof fn blanking_leaves_readable(
-  rest: [Str],
-  entries: [Str],
-  candidates: [Notation],
-  notation: Notation,
-) {
-  require is_blanked(rest, entries, candidates)
-
-  claim every index, entry in entries {
-    is_against(rest[index], notation)
-      == (is_against(entry, notation) and not is_against_all(entry, candidates))
-  }
-}
-
-proof fn blanking_lowers_count(
-  rest: [Str],
-  entries: [Str],
-  candidates: [Notation],
-  candidate: Notation,
-) {
-  require is_blanked(rest, entries, candidates), candidates.has(candidate)
-
-  claim count_against(candidate, entries)
-    == count_against(candidate, rest) + entries.count(entry => is_against_all(entry, candidates))
-
-  blanking_leaves_readable(rest, entries, candidates, candidate)
-  if entries.size > 0 {
-    blanking_lowers_count(rest[..rest.size - 1], entries[..entries.size - 1], candidates, candidate)
-  }
-}
-
 proof fn blanking_keeps_closest(
   closest: Notation,
   rest: [Str],
@@ -50,11 +19,10 @@ proof fn blanking_keeps_closest(
 
   claim is_closest(closest, entries, candidates)
 
+  // An unreadable entry counts against every candidate alike.
   blanked = entries.count(entry => is_against_all(entry, candidates))
   prove every candidate in candidates {
     count_against(candidate, entries) == count_against(candidate, rest) + blanked
-  } by {
-    blanking_lowers_count(rest, entries, candidates, candidate)
   }
 }
 
@@ -73,8 +41,6 @@ proof fn blanking_leaves_outliers(
     entries,
     entry => is_against(entry, closest) and not is_against_all(entry, candidates),
   )
-
-  blanking_leaves_readable(rest, entries, candidates, closest)
 }
 
 proof fn blanking_leaves_clash(
@@ -92,18 +58,7 @@ proof fn blanking_leaves_clash(
 
   claim is_clash_named(clashing, entries, candidates)
 
-  prove every candidate in candidates {
-    could_be_in(rest, candidate) != any entry in entries {
-      is_against(entry, candidate) and not is_against_all(entry, candidates)
-    }
-  } by {
-    blanking_leaves_readable(rest, entries, candidates, candidate)
-  }
-
   prove every clue in clashing { clue.text != "" }
-  prove every clue in clashing {
-    is_accurate(clue, entries, candidates) and not is_against_all(clue.text, candidates)
-  }
 }
 
 proof fn explanation_leaves_no_candidate(
@@ -115,10 +70,4 @@ proof fn explanation_leaves_no_candidate(
   require every candidate in candidates { not could_be_in(entries, candidate) }
 
   claim leaves_no_candidate(conflict, candidates)
-
-  if conflict.unreadable.size == 0 {
-    prove every entry in entries { not is_against_all(entry, candidates) }
-  } else {
-    prove is_against_all(conflict.unreadable[0].text, candidates)
-  }
 }

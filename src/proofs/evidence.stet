@@ -19,18 +19,8 @@ proof fn needed_clues_are_decisive(clues: [Clue], entries: [Str], candidates: [N
     }
   }
 
-  prove every candidate in candidates {
-    clues.count(other => other.rules_out.has(candidate))
-      == clues.count(other => is_against(other.text, candidate))
-  }
-
   prove every clue in clues {
     every ruled in clue.rules_out { candidates.has(ruled) }
-  }
-
-  prove has_no_spare(clues, candidates)
-  prove every candidate in candidates {
-    could_be_in(entries, candidate) != is_contradicted(candidate, clues)
   }
 }
 
@@ -45,9 +35,6 @@ pub proof fn survivors_need_no_clues(clues: [Clue], entries: [Str], candidates: 
     prove is_accurate(clue, entries, ruled_out)
     entry_rules_out_no_survivor(entries, clue.index, candidates)
   }
-
-  prove every candidate in ruled_out { candidates.has(candidate) }
-  prove has_no_spare(clues, candidates)
 }
 
 proof fn entry_rules_out_no_survivor(entries: [Str], index: Size, candidates: [Notation]) {

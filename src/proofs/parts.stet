@@ -29,7 +29,6 @@ proof fn search_finds_parts(notation: Notation, text: [Char]) {
 
   claim is_number(notation, text) == is_found_by_search(notation, text)
 
-  unfold is_number(notation, text)
   if is_found_by_search(notation, text) {
     found_parts_fit(notation, text)
   } else {
@@ -54,6 +53,8 @@ proof fn found_parts_fit(notation: Notation, text: [Char]) {
   point = point_in(notation, body)
   prove body[..point] == text[start..start + point] and body[point..] == text[start + point..end]
   unfold has_parts_at(notation, text, start, start + point, end)
+
+  // This is the cut that `is_number` asks for.
   parts_make_number(notation, text, start, start + point, end)
 }
 
@@ -61,8 +62,6 @@ proof fn parts_make_number(notation: Notation, text: [Char], start: Int, point: 
   require 0 <= start <= point <= end <= text.size, has_parts_at(notation, text, start, point, end)
 
   claim is_number(notation, text)
-
-  unfold is_number(notation, text)
 }
 
 proof fn parts_are_found(notation: Notation, text: [Char], start: Int, point: Int, end: Int) {
@@ -71,20 +70,8 @@ proof fn parts_are_found(notation: Notation, text: [Char], start: Int, point: In
 
   claim is_found_by_search(notation, text)
 
-  unfold has_parts_at(notation, text, start, point, end)
   sign_has_no_numeral(notation, text[..start], text[end..])
-  prove text[start..end] == text[start..point] + text[point..end]
   parts_make_unsigned(notation, text[start..point], text[point..end])
-  numerals_are_found(notation, text, start, end)
-}
-
-proof fn numerals_are_found(notation: Notation, text: [Char], start: Int, end: Int) {
-  require 0 <= start < end <= text.size
-  require has_no_numeral(notation, text[..start]), has_no_numeral(notation, text[end..])
-  require is_numeral(notation, text[start]), is_numeral(notation, text[end - 1])
-
-  claim text.find_where(char => is_numeral(notation, char)) is some(first) and first == start
-  claim text.find_last_where(char => is_numeral(notation, char)) is some(last) and last == end - 1
 }
 
 proof fn parts_make_unsigned(notation: Notation, whole: [Char], fraction: [Char]) {
@@ -100,10 +87,6 @@ proof fn parts_make_unsigned(notation: Notation, whole: [Char], fraction: [Char]
   if not are_digits(notation, whole) {
     shape_of_groups(notation, whole, notation.grouping.last_size)
   }
-
-  prove not whole.has(notation.decimal_mark)
-  prove point_in(notation, body) == whole.size
-  prove body[..whole.size] == whole and body[whole.size..] == fraction
 }
 
 proof fn sign_has_no_numeral(notation: Notation, before: [Char], after: [Char]) {

@@ -10,7 +10,6 @@ pub proof fn spelling_means_its_value(notation: Notation, value: Value) {
   sign = first_sign(notation, value)
   (before, after) = (chars_of(sign.before), chars_of(sign.after))
   prove is_sign(notation.negatives, before, after) == value.is_negative
-  prove is_sign(notation.positives, before, after) != value.is_negative
   whole_reads_back(notation, value.whole)
   fraction_reads_back(notation, value.fraction)
   meaning_of_parts(
@@ -20,7 +19,6 @@ pub proof fn spelling_means_its_value(notation: Notation, value: Value) {
     fraction_spelling(notation, value.fraction),
     after,
   )
-  unfold spelling(notation, value)
 }
 
 proof fn meaning_of_parts(
@@ -45,16 +43,10 @@ proof fn meaning_of_parts(
   start = before.size
   point = start + whole.size
   end = point + fraction.size
-  prove text[..start] == before and text[start..point] == whole
-  prove text[point..end] == fraction and text[end..] == after
-  unfold has_parts_at(notation, text, start, point, end)
   parts_make_number(notation, text, start, point, end)
   sign_has_no_numeral(notation, before, after)
   parts_make_unsigned(notation, whole, fraction)
-  numerals_are_found(notation, text, start, end)
-  prove has_sign(notation, text, notation.negatives) == is_sign(notation.negatives, before, after)
   digits_of_parts(notation, before, whole, fraction, after)
-  unfold meaning(notation, text)
 }
 
 proof fn digits_of_parts(
@@ -77,17 +69,9 @@ proof fn digits_of_parts(
   digits_of_none(set, after)
   point = point_in(notation, text)
   if fraction.size == 0 {
-    prove not text.has(notation.decimal_mark)
     prove text[..point] == before + whole + after
     digits_of_join(set, before + whole, after)
-  } else {
-    prove text[before.size + whole.size] == notation.decimal_mark
-    prove point == before.size + whole.size
-    prove text[..point] == before + whole and text[point..] == fraction + after
-    digits_of_join(set, fraction, after)
   }
-
-  digits_of_join(set, before, whole)
 }
 
 proof fn digits_read_back(notation: Notation, values: [Digit]) {
@@ -137,16 +121,6 @@ proof fn groups_read_back(notation: Notation, digits: [Char], last_size: GroupSi
 
   if digits.size > last_size {
     start = digits.size - last_size
-    head = in_groups(digits[..start], mark, other_size, other_size)
     groups_read_back(notation, digits[..start], other_size)
-    prove text == head + [mark] + digits[start..]
-    prove text[..head.size] == head
-      and text[head.size] == mark
-      and text[head.size + 1..] == digits[start..]
-    prove digits == digits[..start] + digits[start..]
-    digits_of_join(notation.digits, digits[..start], digits[start..])
-    digits_of_join(notation.digits, head + [mark], digits[start..])
-    digits_of_join(notation.digits, head, [mark])
-    digits_of_none(notation.digits, [mark])
   }
 }

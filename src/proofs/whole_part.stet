@@ -49,18 +49,12 @@ proof fn rewrites_grouped(notation: Notation, text: [Char], last_size: GroupSize
 
   claim is_rewritten(notation, text, last_size)
 
-  marks = notation.group_marks
-  if text.size <= last_size {
-    digits_are_kept(notation, text)
-  } else {
+  if text.size > last_size {
     mark_at = text.size - last_size - 1
     head = text[..mark_at]
     group = text[mark_at + 1..]
     rewrites_grouped(notation, head, notation.grouping.other_size)
     digits_are_kept(notation, group)
-    prove text == head + [text[mark_at]] + group
-    prove only_digits(notation, text) == only_digits(notation, head) + group
-    prove unified(marks, text) == unified(marks, head) + [marks[0]] + group
   }
 }
 
@@ -75,30 +69,17 @@ proof fn writes_grouped(notation: Notation, text: [Char], digits: [Char], last_s
 
   marks = notation.group_marks
   other_size = notation.grouping.other_size
-  if digits.size <= last_size {
-    digits_are_kept(notation, text)
-  } else {
+  if digits.size > last_size {
     start = digits.size - last_size
     head = in_groups(digits[..start], marks[0], other_size, other_size)
-    prove head.size > 0
-    prove unified(marks, text) == head + [marks[0]] + digits[start..]
-    prove unified(marks, text[..head.size]) == head
-    prove unified(marks, text[head.size + 1..]) == digits[start..]
-    prove unified(marks, text)[head.size] == marks[0]
-    prove marks.has(text[head.size])
-    digits_are_kept(notation, text[head.size + 1..])
     writes_grouped(notation, text[..head.size], digits[..start], other_size)
   }
 }
 
 proof fn digits_are_kept(notation: Notation, text: [Char]) {
-  require has_no_numeral(notation, notation.group_marks)
+  require has_no_numeral(notation, notation.group_marks), are_digits(notation, text)
 
-  claim if are_digits(notation, text) {
-    unified(notation.group_marks, text) == text and only_digits(notation, text) == text
-  }
-
-  claim if are_digits(notation, unified(notation.group_marks, text)) { are_digits(notation, text) }
+  claim unified(notation.group_marks, text) == text and only_digits(notation, text) == text
 }
 
 proof fn shape_of_groups(notation: Notation, text: [Char], last_size: GroupSize) {
@@ -131,9 +112,5 @@ proof fn lone_first_digit(notation: Notation, text: [Char]) {
     group = text[mark_at + 1..]
     shape_of_groups(notation, head, notation.grouping.other_size)
     prove text == head + [text[mark_at]] + group
-    prove digits == only_digits(notation, head) + group
-    prove head == [head[0]] + head[1..]
-    prove only_digits(notation, head) == [head[0]] + only_digits(notation, head[1..])
-    prove (only_digits(notation, head[1..]).size == 0) == (head.size == 1)
   }
 }
