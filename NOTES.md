@@ -10,7 +10,9 @@
 3. A notation is ruled out if one of my entries contradicts it, and never otherwise.
 4. Nothing is guessed: an entry is converted only if every surviving notation reads the same number in it.
 5. The entries that are said to have settled the question would settle it by themselves, and each of them is needed.
-6. If no notation fits my whole batch, nothing is converted, and the entries that are named really do conflict.
+6. If no notation fits my whole batch, nothing is converted, and the entries that are named really do conflict. Every unreadable entry is among them.
+7. My entry is read as negative exactly when it has one of the notation's negative signs.
+8. No entry or notation can crash or hang my program.
 
 ## Other rules
 - "5." is read as 5, and written without the mark. "5.-" and "(5.)" are refused, since a price of "5.-" is five and not minus five.

@@ -71,16 +71,22 @@ fn main() {
 A `Grouping` can also leave short numbers ungrouped (`min_digits`), or treat missing marks as a contradiction (`is_required`).
 
 ## What's proved
-For every batch and every notation, including your own, in calls that return:
-- Reading an entry keeps each of its digits, in order and on the same side of the decimal mark.
-- A converted text, read in the target notation, has the same sign and digits that every surviving notation reads in the entry. That includes its leading and trailing zeros.
-- The survivors are exactly the candidates that no entry contradicts. An entry that isn't blank is converted exactly when they agree on it.
-- The clues are entries of the batch. They rule out every other candidate, and none of them can be spared.
-- With usable notations, a batch is refused exactly when no candidate fits it. The conflict then names an entry that no candidate reads, or entries that together rule out every candidate.
-- No index or sum goes out of range.
+These hold for every batch and every notation, including your own. The claims are on `rewrite` and `texts`, in [digit_detective.stet](digit_detective.stet).
+
+- **Every call ends, and none panics.** Running out of memory isn't covered.
+- **The survivors** are exactly the candidates in which every entry is blank or a number. A number is a whole part and a fraction, with at least one digit, inside one of the notation's signs. Its whole part has all of the pattern's group marks, or none where they aren't required. `0,123` isn't a grouped number, and `5.-` isn't a signed one.
+- **The sign** is negative exactly when the entry has one of the notation's negative signs.
+- **No number is changed.** A converted text, in the target notation, has the sign and the digits that the entry has in every surviving notation, on the same sides of the decimal mark. That includes leading and trailing zeros. It's written in the target's pattern, with its first sign and group mark.
+- **Nothing is guessed.** An entry that isn't blank is converted exactly when the survivors agree on it. Otherwise it has each survivor's reading, in order and under that survivor's name, and they aren't all the same. `texts()` fails exactly when there's such an entry, and names the first.
+- **The clues** are entries of the batch, in its order. Their texts rule out every other candidate, none of them can be spared, and each lists exactly the candidates that it contradicts.
+- **A batch is refused** exactly when there's no candidate, a notation is unusable, or no candidate fits. The refusal says which, and names an unusable notation if that's the cause.
+- **A conflict** names entries that together rule out every candidate. It lists every unreadable entry and every outlier, and no others. `closest` is the first of the candidates that the fewest entries contradict. `clashing` is filled exactly when the readable entries leave no candidate, and none of its entries can be spared.
+
+The proofs stop at two definitions, which are written apart from the reader and the writer. [src/grammar.stet](src/grammar.stet) says which texts are numbers and which notations are usable, and [src/value.stet](src/value.stet) says what a text means and how a number is spelled. No proof says that people write that way, or that your batch is in one of your candidates.
 
 ## What's only tested
-- Which texts a notation accepts, where its group marks go, and which of its signs are negative. These are compared with a separate, plain reader on every short text from a small alphabet.
-- The readings of an ambiguous entry, `closest` and `outliers`, the order of the clues, and that `unreadable` and `rules_out` leave nothing out. These are compared with a model on generated batches.
-- What counts as a blank entry or a flawed notation, the wording of messages, and the ready-made notations. Most of those are checked against text that ICU wrote.
+- That those definitions are the intended ones. The package is compared with a separate, plain reader on every short text from a small alphabet, on every placing of group marks in up to 14 characters, on slips of one character in long numbers, and on generated batches.
+- The ready-made notations: their digits, marks, patterns and signs, and which are in `common`. Most are also checked against text that ICU wrote. `DigitSet.from_text`, which makes their digit sets, is only tested too.
+- Which characters are ignored around the digits, and so which entries are blank. The proofs share that list with the code, and a test checks it on all of Unicode.
+- Which flaw is reported for an unusable notation, and the wording of messages.
 - Size and speed. A million rows, or a number with three million digits, take seconds.
