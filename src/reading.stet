@@ -95,5 +95,17 @@ fn text_of(number: Number, target: Notation) -> Text {
   claim number_in(result, target) == number
 
   proof spelling_means_its_value(target, number.value())
-  Text.from_chars(write(target, number))
+  joined(write(target, number))
+}
+
+// `Text.from_chars` only claims the characters' codes, and the search is slow without this.
+fn joined(chars: [Char]) -> Text {
+  claim chars_of(result) == chars
+
+  text = Text.from_chars(chars)
+
+  // Reading the text back gives the same codes.
+  prove text.char_list().map(char => Int(u32(char))) == chars.map(char => Int(u32(char)))
+  prove text.char_list() == chars
+  text
 }
