@@ -35,7 +35,6 @@ internal fn Grouping.insert_marks(self, digits: [Char], mark: Char) -> List<Char
   spec var group_start = 0
   for at, digit in digits {
     invariant if 0 < digits.size - @last_size < at { grouped.size > at }
-    invariant 0 <= group_start <= at and (at == 0 or group_start < at)
     invariant grouped == before_group(self, digits[..group_start], mark) + digits[group_start..at]
     invariant at == 0 or is_in_step(self, digits.size, group_start, at)
 

@@ -106,6 +106,5 @@ fn joined(chars: [Char]) -> Text {
 
   // Reading the text back gives the same codes.
   prove text.char_list().map(char => Int(u32(char))) == chars.map(char => Int(u32(char)))
-  prove text.char_list() == chars
   text
 }

@@ -51,8 +51,6 @@ proof fn found_parts_fit(notation: Notation, text: [Char]) {
   end = (text.find_last_where(char => is_numeral(notation, char)) else 0) + 1
   body = text[start..end]
   point = point_in(notation, body)
-  prove body[..point] == text[start..start + point] and body[point..] == text[start + point..end]
-  unfold has_parts_at(notation, text, start, start + point, end)
 
   // This is the cut that `is_number` asks for.
   parts_make_number(notation, text, start, start + point, end)

@@ -67,11 +67,6 @@ proof fn digits_of_parts(
 
   digits_of_none(set, before)
   digits_of_none(set, after)
-  point = point_in(notation, text)
-  if fraction.size == 0 {
-    prove text[..point] == before + whole + after
-    digits_of_join(set, before + whole, after)
-  }
 }
 
 proof fn digits_read_back(notation: Notation, values: [Digit]) {
