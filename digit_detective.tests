@@ -69,6 +69,13 @@ test "a number too long for any machine type keeps all of its digits" {
   expect report.texts() == ["-{"9".repeat(40)}.1{"0".repeat(20)}"]
 }
 
+test "a zero-padded column is read where its zeros can't be the start of a fraction" {
+  expect rewrite(["0,123.50", "1,234.50"], common, plain).texts() == ["0123.50", "1234.50"]
+  expect rewrite(["0.123,50", "1.234,50"], common, plain).texts() == ["0123.50", "1234.50"]
+  expect rewrite(["0 123", "1 234"], common, plain).texts() == ["0123", "1234"]
+  expect rewrite(["0'123", "1'234"], common, plain).texts() == ["0123", "1234"]
+}
+
 test "an empty or blank batch rules nothing out" {
   expect rewrite([], common, plain).survivors == common
   expect rewrite(["", " "], common, plain).survivors == common
