@@ -60,3 +60,27 @@ test "every slip of one character in a long number, in each common notation" {
     }
   }
 }
+
+// This doesn't use the model, which would share a rule that refuses too much.
+test "leading zeros only rule out a notation if they make the entry a fraction such as 0,123" {
+  notation = Notation { ..each(common), grouping: each(thousands, lakhs, myriads) }
+  (zero, nine) = (notation.digits.chars[0], notation.digits.chars[9])
+  rivals = [',', '.']
+    .filter(mark => mark != notation.decimal_mark)
+    .map(mark => Notation { ..notation, decimal_mark: mark, group_marks: [] })
+
+  // Nines stand in for the zeros, since the package doesn't write a padded number in groups.
+  for zeros in 1..=6 {
+    for others in 0..=6 {
+      for shape in ["N", "-N", "N.5", "-N.500"] {
+        value = shape.replace("N", "9".repeat(zeros) + "7".repeat(others))
+        text = rewrite([value], [plain], notation).texts()[0].replace("{nine}", "{zero}")
+        is_fraction = rivals.any(
+          rival => value_of(text, rival) is some(other) and other.trim_prefix("-").starts_with("0.")
+        )
+        expected = if is_fraction { none } else { value.replace("9", "0") }
+        expect (text, value_of(text, notation)) == (text, expected)
+      }
+    }
+  }
+}
