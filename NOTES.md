@@ -1,7 +1,7 @@
 # Notes
 
 ## Open questions
-- Is "0,123" evidence? We take it that nobody writes 123 that way, so it rules out a comma as the group mark. Other padded numbers, such as "001,234" and "0,001,234", may be grouped.
+- Is "0,123" evidence? We take it for a fraction, so it rules out the comma as a group mark, as "0.123" does the period. The cost is that an English column of whole numbers padded to four digits, such as "0,123" and "1,234", comes out a thousand times too small, with no failure. Python's `05,` format writes that. The alternative is never to be wrong, and leave every column like "0.567" and "1.234" ambiguous. All other padded numbers may be grouped, such as "0,123.50", "0 123" and "001,234".
 - Should a header or "N/A" stop a batch? It contradicts every notation, so by the spec it does, and it's named. A blank entry doesn't, since it says nothing.
 
 ## Rules that must always hold

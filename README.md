@@ -47,6 +47,8 @@ It also fails with `:no_candidates`, or with `:flawed_notation(name, flaw)` if a
 
 `common` lists those ten, and `plain` (1234567.89) is a target for text that a program will read. They all read `+5`, `-5`, `−5`, `5-` and `(5)`, accept numbers without group marks, and ignore spaces and direction marks around the digits. The answer is only as good as the candidates, so include every notation that the batch could be in.
 
+**`0,123` is always taken for a fraction.** So a column of whole numbers that are grouped and padded to four digits, such as `0,123` and `1,234`, is read as 0.123 and 1.234 if a candidate has a decimal comma, and is refused otherwise.
+
 A notation is plain data, so you can change one or make your own. In a list of marks or signs, all are read and the first is written.
 
 ```stet
@@ -74,7 +76,7 @@ A `Grouping` can also leave short numbers ungrouped (`min_digits`), or treat mis
 These hold for every batch and every notation, including your own. The claims are on `rewrite` and `texts`, in [digit_detective.stet](digit_detective.stet).
 
 - **Every call ends, and none panics.** Running out of memory isn't covered.
-- **The survivors** are exactly the candidates in which every entry is blank or a number. A number is a whole part and a fraction, with at least one digit, inside one of the notation's signs. Its whole part has all of the pattern's group marks, or none where they aren't required. `0,123` isn't a grouped number, and `5.-` isn't a signed one.
+- **The survivors** are exactly the candidates in which every entry is blank or a number. A number is a whole part and a fraction, with at least one digit, inside one of the notation's signs. Its whole part has all of the pattern's group marks, or none where they aren't required. `0,123` and `0.123` aren't grouped numbers, and `5.-` isn't a signed one.
 - **The sign** is negative exactly when the entry has one of the notation's negative signs.
 - **No number is changed.** A converted text, in the target notation, has the sign and the digits that the entry has in every surviving notation, on the same sides of the decimal mark. That includes leading and trailing zeros. It's written in the target's pattern, with its first sign and group mark.
 - **Nothing is guessed.** An entry that isn't blank is converted exactly when the survivors agree on it. Otherwise it has each survivor's reading, in order and under that survivor's name, and they aren't all the same. `texts()` fails exactly when there's such an entry, and names the first.

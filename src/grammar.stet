@@ -43,6 +43,7 @@ pub spec fn has_parts_at(
     and (is_sign(notation.positives, before, after) or is_sign(notation.negatives, before, after))
     and has_digit
     and not is_like_a_price
+    and not is_like_a_fraction(notation, text[start..end])
 }
 
 pub spec fn is_whole_part(notation: Notation, text: [Char]) -> Bool {
@@ -51,9 +52,16 @@ pub spec fn is_whole_part(notation: Notation, text: [Char]) -> Bool {
     return not (pattern.is_required and takes_marks(notation, text))
   }
 
-  // "0,123"
-  is_like_a_fraction = text.size == pattern.last_size + 2 and text[0] == notation.digits.chars[0]
-  is_grouped(notation, text, pattern.last_size) and not is_like_a_fraction
+  is_grouped(notation, text, pattern.last_size)
+}
+
+// Whether the text's only mark is a grouping comma or period after a lone zero, as in "0,123".
+pub spec fn is_like_a_fraction(notation: Notation, text: [Char]) -> Bool {
+  text.size >= 2
+    and text[0] == notation.digits.chars[0]
+    and (text[1] == ',' or text[1] == '.')
+    and notation.group_marks.has(text[1])
+    and are_digits(notation, text[2..])
 }
 
 // Whether these digits would be written with group marks.

@@ -6,8 +6,8 @@ part proofs/number, proofs/whole_part, proofs/parts, proofs/spelling
 import ./digits { Digit, DigitSet }
 import ./grammar {
   are_digits, chars_of, has_no_numeral, has_no_repeat, has_parts_at, has_sign, in_groups, is_digit,
-  is_fraction, is_grouped, is_number, is_numeral, is_sign, is_usable, is_whole_part, takes_marks,
-  visible,
+  is_fraction, is_grouped, is_like_a_fraction, is_number, is_numeral, is_sign, is_usable,
+  is_whole_part, takes_marks, visible,
 }
 import ./grouping { GroupSize }
 import ./notation { Notation }
@@ -128,11 +128,22 @@ fn parse_unsigned(notation: Notation, text: [Char], is_negative: Bool) -> Number
   claim if result is some(number) { has_digits_of(notation, text, number) }
   claim if is_usable(notation) { (result is not none) == is_unsigned(notation, text) }
 
+  if passes_for_a_fraction(notation, text) { return none }
   mark_at = text.find(notation.decimal_mark) else text.size
   whole = try parse_whole(notation, text[..mark_at])
   fraction = try parse_fraction(notation, text[mark_at..])
   if whole.is_empty() and fraction.is_empty() { return none }
   Number { is_negative, whole, fraction }
+}
+
+// "0,123" is far more often a fraction than a padded 123, so it's evidence against the comma as a
+// group mark. "0,123.50" and "0 123" can only be padded numbers.
+fn passes_for_a_fraction(notation: Notation, text: [Char]) -> Bool {
+  [first, mark, ..] = text else return false
+  first == notation.digits.chars[0]
+    and mark is ',' | '.'
+    and notation.group_marks.has(mark)
+    and text[2..].all(char => notation.digits.has(char))
 }
 
 // The text is empty, or begins with the decimal mark.
@@ -167,14 +178,9 @@ fn is_well_grouped(notation: Notation, text: [Char], whole: [Digit]) -> Bool {
   proof digits_spell_back(notation, text)
   proof if is_usable(notation) {
     grouped_is_rewritten(notation, text, notation.grouping.last_size)
-    lone_first_digit(notation, text)
   }
 
   mark = notation.group_marks.first() else return false
-
-  // Nobody writes 123 as 0,123, so that's evidence of a decimal mark.
-  if whole.size - 1 == notation.grouping.last_size and whole[0] == 0 { return false }
-
   with_one_mark(notation.group_marks, text)
     == notation.grouping.insert_marks(notation.digits.spell(whole), mark)
 }

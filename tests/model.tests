@@ -17,14 +17,16 @@ pub fn model_value(entry: Str, notation: Notation) -> Text? {
 
 fn signed_value(entry: Str, sign: Sign, notation: Notation) -> Text? {
   rest = try unicode.trim(entry).strip_prefix(sign.before.trim())
+  body = unicode.trim(try rest.strip_suffix(sign.after.trim()))
   var shape = ""
-  for char in unicode.trim(try rest.strip_suffix(sign.after.trim())).chars {
-    shape.add(try in_english(char, notation))
-  }
+  for char in body.chars { shape.add(try in_english(char, notation)) }
 
   if shape == "" or shape == "." or (shape.ends_with(".") and sign.after != "") { return none }
 
   (whole, after_mark) = shape.cut('.')
+  has_lone_zero = whole.split(',').list() is ["0", _]
+  if has_lone_zero and after_mark is none and (body.has(',') or body.has('.')) { return none }
+
   fraction = after_mark else ""
   if fraction.has('.') or fraction.has(',') or not is_whole(whole, notation) { return none }
   whole.replace(",", "") + if fraction == "" { "" } else { ".{fraction}" }
@@ -50,5 +52,4 @@ fn is_whole(whole: Str, notation: Notation) -> Bool {
   1 <= groups[0].size <= pattern.other_size
     and groups[1..groups.size - 1].all(group => group.size == pattern.other_size)
     and groups[groups.size - 1].size == pattern.last_size
-    and groups is not ["0", _]
 }

@@ -12,6 +12,7 @@ spec fn is_unsigned(notation: Notation, text: [Char]) -> Bool {
   is_whole_part(notation, text[..point])
     and is_fraction(notation, text[point..])
     and (point > 0 or text.size > 1)
+    and not is_like_a_fraction(notation, text)
 }
 
 spec fn is_found_by_search(notation: Notation, text: [Char]) -> Bool {
@@ -74,7 +75,7 @@ proof fn parts_are_found(notation: Notation, text: [Char], start: Int, point: In
 
 proof fn parts_make_unsigned(notation: Notation, whole: [Char], fraction: [Char]) {
   require is_usable(notation), is_whole_part(notation, whole), is_fraction(notation, fraction)
-  require whole.size > 0 or fraction.size > 1
+  require whole.size > 0 or fraction.size > 1, not is_like_a_fraction(notation, whole + fraction)
 
   spec body = whole + fraction
 

@@ -31,6 +31,7 @@ proof fn meaning_of_parts(
   require is_usable(notation), is_whole_part(notation, whole), is_fraction(notation, fraction)
   require is_sign(notation.positives, before, after) or is_sign(notation.negatives, before, after)
   require whole.size + fraction.size > 0, fraction.size != 1
+  require not is_like_a_fraction(notation, whole + fraction)
 
   spec text = before + (whole + fraction) + after
 

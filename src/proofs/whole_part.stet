@@ -92,25 +92,3 @@ proof fn shape_of_groups(notation: Notation, text: [Char], last_size: GroupSize)
     shape_of_groups(notation, text[..text.size - last_size - 1], notation.grouping.other_size)
   }
 }
-
-// The reader knows "0,123" by its count of digits, and the grammar by its length.
-proof fn lone_first_digit(notation: Notation, text: [Char]) {
-  require has_no_numeral(notation, notation.group_marks)
-
-  spec last_size = notation.grouping.last_size
-  spec digits = only_digits(notation, text)
-
-  claim if is_grouped(notation, text, last_size) {
-    digits.size > 0
-      and digits[0] == text[0]
-      and (digits.size == last_size + 1) == (text.size == last_size + 2)
-  }
-
-  if is_grouped(notation, text, last_size) and text.size > last_size {
-    mark_at = text.size - last_size - 1
-    head = text[..mark_at]
-    group = text[mark_at + 1..]
-    shape_of_groups(notation, head, notation.grouping.other_size)
-    prove text == head + [text[mark_at]] + group
-  }
-}
