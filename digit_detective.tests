@@ -76,6 +76,10 @@ test "a zero-padded column is read where its zeros can't be the start of a fract
   expect rewrite(["0'123", "1'234"], common, plain).texts() == ["0123", "1234"]
 }
 
+test "a ledger that leaves a bare decimal mark may have negative numbers too" {
+  expect rewrite(["1,234.5", "5.", "(5.)"], common, plain).texts() == ["1234.5", "5", "-5"]
+}
+
 test "an empty or blank batch rules nothing out" {
   expect rewrite([], common, plain).survivors == common
   expect rewrite(["", " "], common, plain).survivors == common
