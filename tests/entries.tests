@@ -3,7 +3,7 @@
 
 import ../digit_detective { rewrite }
 import ../notations {
-  Grouping, Notation, common, english, french, lakhs, myriads, plain, thousands,
+  Grouping, Notation, Sign, common, english, french, lakhs, myriads, plain, thousands,
 }
 import ./model { model_value }
 
@@ -83,4 +83,30 @@ test "leading zeros only rule out a notation if they make the entry a fraction s
       }
     }
   }
+}
+
+// Reads "5." inside the sign, in a notation whose only negative sign that is.
+fn bare_five_in(sign: Sign, notation: Notation) -> Text? {
+  entry = "{sign.before}{notation.digits.chars[5]}{notation.decimal_mark}{sign.after}"
+  value_of(entry, Notation { ..notation, positives: [Sign {}], negatives: [sign] })
+}
+
+const dashes = "-\u{2010}\u{2011}\u{2012}\u{2013}\u{2014}\u{2015}\u{2212}\u{fe58}\u{fe63}\u{ff0d}"
+
+test "a bare decimal mark is read inside any sign that ends without a dash" (sign: Sign) {
+  notation = Notation { ..english, positives: [Sign {}], negatives: [sign] }
+  if notation.flaw() is not none or sign.after.chars.any(char => dashes.chars.has(char)) { return }
+  expect bare_five_in(sign, notation) == "-5"
+}
+
+test "a bare decimal mark is read inside the signs that ledgers use" {
+  sign =
+    each(Sign { before: "(", after: ")" }, Sign { after: " CR" }, Sign { before: "-", after: " €" })
+  expect bare_five_in(sign, each(common)) == "-5"
+}
+
+test "no dash that stands for no cents makes a price negative" {
+  dash = each(dashes.char_list())
+  sign = Sign { before: each("", "CHF "), after: each("{dash}", " {dash}", "{dash} €") }
+  expect bare_five_in(sign, each(english, french)) is none
 }
