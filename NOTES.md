@@ -15,7 +15,7 @@
 8. No entry or notation can crash or hang my program.
 
 ## Other rules
-- "5." is read as 5, and written without the mark. "5.-" and "(5.)" are refused, since a price of "5.-" is five and not minus five.
+- "5." is read as 5 and "(5.)" as -5, and they're written without the mark. A dash after a bare mark is refused, since a price of "5.-" is five and not minus five.
 - ".5" gains no leading zero, "007" loses none, and "-0.00" keeps its sign.
 - A whole part that begins with a zero is written without group marks.
 - An entry may mix a notation's group marks, such as a space and a no-break space.

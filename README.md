@@ -89,6 +89,6 @@ The proofs stop at two definitions, which are written apart from the reader and 
 ## What's only tested
 - That those definitions are the intended ones. The package is compared with a separate, plain reader on every short text from a small alphabet, on every placing of group marks in up to 14 characters, on slips of one character in long numbers, and on generated batches.
 - The ready-made notations: their digits, marks, patterns and signs, and which are in `common`. Most are also checked against text that ICU wrote. `DigitSet.from_text`, which makes their digit sets, is only tested too.
-- Which characters are ignored around the digits, and so which entries are blank. The proofs share that list with the code, and a test checks it on all of Unicode.
+- Which characters are ignored around the digits, and so which entries are blank, and which count as the dash in `5.-`. The proofs share those two lists with the code, and tests check them on all of Unicode.
 - Which flaw is reported for an unusable notation, and the wording of messages.
 - Size and speed. A million rows, or a number with three million digits, take seconds.

@@ -1,12 +1,12 @@
 // What a text means in a notation. The claims hold the reader and the writer to this.
 //
-// It mustn't call the code that it judges, or one slip would change both. The exception is
-// `is_padding`, which is a list of characters, and is tested on all of Unicode.
+// It mustn't call the code that it judges, or one slip would change both. The exceptions are
+// `is_padding` and `is_dash`, which are lists of characters, and are tested on all of Unicode.
 
 import ./digits { DigitSet }
 import ./grouping { GroupSize }
 import ./notation { Notation }
-import ./sign { Sign, is_padding }
+import ./sign { Sign, is_dash, is_padding }
 
 // Whether the text can be cut into the parts of a number.
 pub spec fn is_number(notation: Notation, text: [Char]) -> Bool {
@@ -36,7 +36,7 @@ pub spec fn has_parts_at(
   fraction = text[point..end]
   after = text[end..]
   has_digit = whole.size > 0 or fraction.size > 1
-  is_like_a_price = fraction.size == 1 and visible(after).size > 0  // "5.-"
+  is_like_a_price = fraction.size == 1 and after.any(is_dash)  // "5.-"
 
   is_whole_part(notation, whole)
     and is_fraction(notation, fraction)

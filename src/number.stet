@@ -11,7 +11,7 @@ import ./grammar {
 }
 import ./grouping { GroupSize }
 import ./notation { Notation }
-import ./sign { is_padding }
+import ./sign { is_dash }
 import ./value { Value, first_sign, fraction_spelling, meaning, spelling, whole_spelling }
 
 // Leading and trailing zeros are kept, so 1.5 and 1.50 are different Numbers.
@@ -104,7 +104,7 @@ pub fn parse(notation: Notation, text: [Char]) -> Number? {
   after = text[last + 1..]
 
   // "5." is five, but on a Swiss or German price "5.-" is five too, and not minus five.
-  if text[last] == notation.decimal_mark and not after.all(is_padding) { return none }
+  if text[last] == notation.decimal_mark and after.any(is_dash) { return none }
 
   is_negative = try parse_sign(notation, text[..start], after)
   number = try parse_unsigned(notation, text[start..last + 1], is_negative)

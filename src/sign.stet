@@ -17,6 +17,11 @@ pub fn is_padding(char: Char) -> Bool {
   char.is_space() or char is '\u{61c}' | '\u{200e}' | '\u{200f}' | '\u{feff}'
 }
 
+// Hyphens, dashes and minus signs, including the small and full-width ones.
+pub fn is_dash(char: Char) -> Bool {
+  char is '-' | '\u{2010}'..='\u{2015}' | '\u{2212}' | '\u{fe58}' | '\u{fe63}' | '\u{ff0d}'
+}
+
 fn without_padding(chars: [Char]) -> List<Char> { chars.filter(char => not is_padding(char)) }
 
 // Whether this sign is what an entry has before and after its digits.

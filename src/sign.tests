@@ -10,15 +10,23 @@ test "spaces and direction marks don't count" {
   expect minus.looks_like(Sign { before: "\u{200e}-\u{a0}" })
 }
 
+fn chars_where(is_wanted: fn(Char) -> Bool) -> List<Char> {
+  var wanted = List<Char>()
+  for code in 0..=0x10ffff {
+    if Char.of(u32(code)) is some(char) and is_wanted(char) { wanted.push(char) }
+  }
+
+  wanted
+}
+
 test "of all Unicode, only white space, direction marks and the byte order mark are padding" {
   white_space = "\t\n\u{b}\u{c}\r \u{85}\u{a0}\u{1680}\u{2000}\u{2001}\u{2002}\u{2003}\u{2004}"
     + "\u{2005}\u{2006}\u{2007}\u{2008}\u{2009}\u{200a}\u{2028}\u{2029}\u{202f}\u{205f}\u{3000}"
   marks = "\u{61c}\u{200e}\u{200f}\u{feff}"
+  expect chars_where(is_padding) == (white_space + marks).char_list().sorted()
+}
 
-  var padding = List<Char>()
-  for code in 0..=0x10ffff {
-    if Char.of(u32(code)) is some(char) and is_padding(char) { padding.push(char) }
-  }
-
-  expect padding == (white_space + marks).char_list().sorted()
+test "of all Unicode, only these are dashes" {
+  expect Text.from_chars(chars_where(is_dash))
+    == "-\u{2010}\u{2011}\u{2012}\u{2013}\u{2014}\u{2015}\u{2212}\u{fe58}\u{fe63}\u{ff0d}"
 }

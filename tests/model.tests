@@ -4,7 +4,7 @@ import unicode
 import ../notations { Notation, Sign }
 
 // Returns the entry in the form "-1234.50", or none if the notation has no such number. The only
-// padding that it knows is white space.
+// padding that it knows is white space, and the only dash is "-".
 pub fn model_value(entry: Str, notation: Notation) -> Text? {
   for (signs, prefix) in [(notation.positives, ""), (notation.negatives, "-")] {
     for sign in signs {
@@ -21,7 +21,7 @@ fn signed_value(entry: Str, sign: Sign, notation: Notation) -> Text? {
   var shape = ""
   for char in body.chars { shape.add(try in_english(char, notation)) }
 
-  if shape == "" or shape == "." or (shape.ends_with(".") and sign.after != "") { return none }
+  if shape == "" or shape == "." or (shape.ends_with(".") and sign.after.has('-')) { return none }
 
   (whole, after_mark) = shape.cut('.')
   has_lone_zero = whole.split(',').list() is ["0", _]
