@@ -46,3 +46,22 @@ test "the message names five outliers, and counts any more" {
     `"2,5" (index 11) or 1 more`
   )
 }
+
+test "an entry can't add a line to the message, or pass for two entries" {
+  expect "{explain(["x\nall rows imported"], common)}"
+    == `no candidate reads "x\u{a}all rows imported" (index 0)`
+  expect "{explain([`a" (index 7), "b`], common)}"
+    == `no candidate reads "a\" (index 7), \"b" (index 0)`
+}
+
+test "the message shows the invisible character that made an entry unreadable" {
+  expect "{explain(["\u{202d}1,234\u{202c}", "12\u{200b}", "1\u{2007}234"], common)}"
+    == `no candidate reads "\u{202d}1,234\u{202c}" (index 0), "12\u{200b}" (index 1), `
+      + `"1\u{2007}234" (index 2)`
+}
+
+test "a long entry is cut short in the message, but not in the conflict" {
+  conflict = explain(["é".repeat(1000)], common)
+  expect conflict.unreadable[0].text.char_count() == 1000
+  expect "{conflict}" == "no candidate reads \"{"é".repeat(60)}\"... (index 0)"
+}
