@@ -1,3 +1,4 @@
+import unicode
 import ../notations { common, english, french, german, indian, international }
 
 test "two entries in different notations clash, and the minority are the outliers" {
@@ -64,4 +65,46 @@ test "a long entry is cut short in the message, but not in the conflict" {
   conflict = explain(["é".repeat(1000)], common)
   expect conflict.unreadable[0].text.char_count() == 1000
   expect "{conflict}" == "no candidate reads \"{"é".repeat(60)}\"... (index 0)"
+}
+
+// Reads a quoted text as a person would, and returns it with what follows its closing quote.
+fn unquoted(message: Str) -> (Text, Str)? {
+  var rest = try message.strip_prefix("\""), text = ""
+  loop {
+    char = try rest.next_char()
+    if char == '"' { return (text, rest) }
+    if char != '\\' {
+      text.push_char(char)
+    } else if rest.strip_prefix(`u{`) is some(escape) {
+      (code, after) = escape.cut('}')
+      text.push_char(try Char.of(u32(try code.bytes.parse_digits(16))))
+      rest = try after
+    } else {
+      text.push_char(try rest.next_char())
+    }
+  }
+}
+
+fn expect_named_plainly(entry: Str) {
+  message = "{explain([entry], [english])}".trim_prefix("no candidate reads ")
+  expect message.chars.all(
+    char => unicode.is_printable(char) and not unicode.is_default_ignorable(char)
+  )
+
+  ending = if entry.char_count() > 60 { "... (index 0)" } else { " (index 0)" }
+  expect unquoted(message) is some((shown, rest))
+    and shown == entry.first_chars(60)
+    and rest == ending
+}
+
+test "any entry is named in visible characters that read back as its start" (
+  text: Text,
+  copies: u8,
+) {
+  expect_named_plainly("x{text.repeat(copies)}")
+}
+
+test "so is an entry with any character below U+10000" {
+  chars = List.filled_by(0x10000, code => Char.of(u32(code))).filter_map(char => char)
+  for chunk in chars.chunks(59) { expect_named_plainly("x{Text.from_chars(chunk)}") }
 }
