@@ -25,4 +25,4 @@
 - French and International read four kinds of space between groups, and write a narrow no-break space.
 - Digits after the decimal mark are never grouped, and an entry may not mix digit sets.
 - No clue can be spared, but a shorter list of clues may exist.
-- A conflict's message names five unreadable entries and five outliers at most, and counts the rest. Its fields have them all.
+- A conflict's message names five unreadable entries and five outliers at most, and counts the rest. It shows the first 60 characters of each, with quotes and backslashes escaped, and invisible characters written like `\u{200b}`. Its fields have them all, as they were given.

@@ -2,6 +2,7 @@
 
 part proofs/conflict
 
+import unicode
 import ./evidence { Clue, are_decisive, find_clues, is_accurate, is_contradicted, is_ruled_out }
 import ./grammar { is_usable }
 import ./notation { Notation }
@@ -10,6 +11,9 @@ import ./value { could_be_in, is_against }
 
 // A message names this many entries of a list, and counts the rest.
 const max_entries_in_message = 5
+
+// A message shows this many characters of an entry.
+const max_chars_in_quote = 60
 
 // An entry, and its place in the batch counted from 0.
 pub data Entry { index: Size, text: Text }
@@ -201,4 +205,15 @@ fn listed(entries: [Entry]) -> Text {
   if unnamed == 0 { named.join(", ") } else { "{named.join(", ")} or {unnamed} more" }
 }
 
-fn quoted(text: Str, index: Size) -> Text { "\"{text}\" (index {index})" }
+fn quoted(text: Str, index: Size) -> Text {
+  shown = text.first_chars(max_chars_in_quote)
+  ellipsis = if shown.size < text.size { "..." } else { "" }
+  "\"{shown.char_list().map(escaped).join("")}\"{ellipsis} (index {index})"
+}
+
+// An entry comes from outside, and a character that can't be seen may be just what's wrong with it.
+fn escaped(char: Char) -> Text {
+  if char is '"' | '\\' { return "\\{char}" }
+  if unicode.is_printable(char) and not unicode.is_default_ignorable(char) { return "{char}" }
+  "\\u\{{Int(char).hex(1)}\}"
+}
