@@ -9,7 +9,20 @@ const max_slowdown = 10
 
 data TooSlow { shape: Text, together: Duration, apart: Duration }
 
-fn main() { expect_quick("nested", (row, candidate) => candidate <= row) }
+fn main() {
+  expect_quick("one each", (row, candidate) => candidate == row)
+  expect_quick("scattered", (row, candidate) => (row + 1) * (candidate + 1) % 601 > 590)
+  expect_quick("shrinking", (row, candidate) => candidate > row)
+
+  // Every clue is needed, but most of what it says is known from the others.
+  half = row_count / 2
+  expect_quick("overlapping", (row, candidate) => candidate < half or candidate == half + row / 2)
+  expect_quick(
+    "nested, with no survivor",
+    (row, candidate) => candidate <= row or (row == 0 and candidate == row_count),
+  )
+  expect_quick("nested", (row, candidate) => candidate <= row)
+}
 
 // Each row has a group mark of its own, so a candidate can be made to read any choice of rows.
 fn expect_quick(shape: Str, rules_out: fn(Int, Int) -> Bool) {
