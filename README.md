@@ -91,4 +91,4 @@ The proofs stop at two definitions, which are written apart from the reader and 
 - The ready-made notations: their digits, marks, patterns and signs, and which are in `common`. Most are also checked against text that ICU wrote. `DigitSet.from_text`, which makes their digit sets, is only tested too.
 - Which characters are ignored around the digits, and so which entries are blank, and which count as the dash in `5.-`. The proofs share those two lists with the code, and tests check them on all of Unicode.
 - Which flaw is reported for an unusable notation, and the wording of messages.
-- Size and speed. A million rows, or a number with three million digits, take seconds.
+- Size and speed. A million rows, or a number with three million digits, take seconds. Weighing 600 candidates together takes about as long as trying each by itself.

@@ -10,9 +10,9 @@ must be proved
 
 import ./notations { Flaw, Notation }
 import ./src/conflict { explain, is_explained, leaves_no_candidate }
-import ./src/evidence { are_decisive, find_clues, survivors_need_no_clues }
+import ./src/evidence { are_decisive, find_clues, is_ruled_out }
 import ./src/grammar { is_usable }
-import ./src/reading { all_agree, are_rival_readings, convert, fits }
+import ./src/reading { all_agree, are_rival_readings, convert }
 import ./src/value { could_be_in, is_only_padding, is_rewriting }
 
 pub type Clue = evidence.Clue
@@ -107,14 +107,10 @@ pub fn rewrite(entries: [Str], candidates: [Notation], target: Notation) -> Repo
   for candidate in candidates { refuse_if_flawed(candidate) }
   refuse_if_flawed(target)
 
-  survivors = candidates.filter(candidate => fits(candidate, entries))
+  clues = find_clues(entries, candidates)
+  survivors = candidates.filter(candidate => not is_ruled_out(candidate, clues))
   if survivors.is_empty() { fail :conflict(explain(entries, candidates)) }
 
-  // The survivors are left out, since finding nothing against one takes a pass over the batch.
-  ruled_out = candidates.filter(candidate => not survivors.has(candidate))
-  prove ruled_out == candidates.filter(candidate => not could_be_in(entries, candidate))
-  clues = find_clues(entries, ruled_out)
-  proof survivors_need_no_clues(clues, entries, candidates)
   outcomes = entries.map(entry => convert(entry, survivors, target))
   Report { outcomes, survivors, clues }
 }

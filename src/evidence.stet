@@ -46,14 +46,15 @@ pub spec fn has_no_spare(clues: [Clue], candidates: [Notation]) -> Bool {
   }
 }
 
+// This reads the clues again, since searching their `rules_out` is slow with many candidates.
 pub fn is_ruled_out(candidate: Notation, clues: [Clue]) -> Bool {
-  clues.any(clue => clue.rules_out.has(candidate))
+  claim if is_usable(candidate) { result == is_contradicted(candidate, clues) }
+
+  clues.any(clue => contradicts(clue.text, candidate))
 }
 
-// Whether some candidate would survive without this one of the clues.
-fn is_needed(clue: Clue, clues: [Clue]) -> Bool {
-  clue.rules_out.any(candidate => clues.count(other => other.rules_out.has(candidate)) == 1)
-}
+// A candidate, and the place of the first entry that contradicts it.
+data Objection { candidate: Notation, index: Size }
 
 // Returns clues in the batch's order. None can be spared, though a shorter list may exist, since
 // finding the shortest is the set cover problem.
@@ -62,28 +63,52 @@ pub fn find_clues(entries: [Str], candidates: [Notation]) -> List<Clue> {
 
   claim are_decisive(result, entries, candidates)
 
-  clues = without_spares(first_contradictions(entries, candidates).sorted_by(clue => clue.index))
-  proof needed_clues_are_decisive(clues, entries, candidates)
+  objections = objections_to(candidates, entries).sorted_by(objection => objection.index)
+
+  // Going backward keeps every clue needed: those that are added after it come earlier in the batch
+  // than anything that contradicts its candidate.
+  var clues = List<Clue>()
+  for at, objection in reverse objections {
+    invariant every clue in clues { is_accurate(clue, entries, candidates) }
+    invariant every done in at..objections.size {
+      is_contradicted(objections[done].candidate, clues)
+    }
+
+    invariant every clue in clues {
+      every left in 0..at { objections[left].index <= clue.index }
+    }
+
+    invariant are_in_order(clues)
+    invariant are_first_and_only(clues, entries, candidates)
+
+    if is_ruled_out(objection.candidate, clues) { continue }
+    clue = clue_at(objection.index, entries, candidates)
+    proof earlier_clue_spares_none(clue, objection, clues, entries, candidates)
+    clues.insert(0, clue)
+  }
+
   clues
 }
 
-// Takes the first entry against each candidate that isn't yet ruled out.
-fn first_contradictions(entries: [Str], candidates: [Notation]) -> List<Clue> {
+fn objections_to(candidates: [Notation], entries: [Str]) -> List<Objection> {
   proved require candidates.all(is_usable)
 
-  claim every clue in result { is_accurate(clue, entries, candidates) }
+  claim every objection in result {
+    candidates.has(objection.candidate)
+      and is_first_against(objection.index, objection.candidate, entries)
+  }
+
   claim every candidate in candidates {
-    is_ruled_out(candidate, result) or could_be_in(entries, candidate)
+    could_be_in(entries, candidate) or any objection in result { objection.candidate == candidate }
   }
 
-  var clues = List<Clue>()
+  var objections = List<Objection>()
   for candidate in candidates {
-    if is_ruled_out(candidate, clues) { continue }
     index = entries.find_where(entry => contradicts(entry, candidate)) else continue
-    clues.push(clue_at(index, entries, candidates))
+    objections.push(Objection { candidate, index })
   }
 
-  clues
+  objections
 }
 
 fn clue_at(index: Size, entries: [Str], candidates: [Notation]) -> Clue {
@@ -94,26 +119,4 @@ fn clue_at(index: Size, entries: [Str], candidates: [Notation]) -> Clue {
 
   text = entries[index]
   Clue { index, text, rules_out: candidates.filter(candidate => contradicts(text, candidate)) }
-}
-
-fn without_spares(found: [Clue]) -> List<Clue> {
-  claim every clue in result { found.has(clue) }
-  claim every clue in found {
-    every candidate in clue.rules_out { is_ruled_out(candidate, result) }
-  }
-
-  claim every clue in result { is_needed(clue, result) }
-  claim if are_in_order(found) { are_in_order(result) }
-
-  var clues = copy found
-  while clues.find_where(clue => not is_needed(clue, clues)) is some(spare) {
-    decreases clues.size
-    invariant every clue in found {
-      every candidate in clue.rules_out { clues.count(other => other.rules_out.has(candidate)) > 0 }
-    }
-
-    _ = clues.remove(spare)
-  }
-
-  clues
 }

@@ -4,7 +4,7 @@ import ./grammar { chars_of, is_number, is_usable }
 import ./notation { Notation }
 import ./number { Number, parse, spelling_means_its_value, write }
 import ./sign { is_padding }
-import ./value { could_be_in, is_against, is_only_padding, is_rewriting, meaning, spelling }
+import ./value { is_against, is_only_padding, is_rewriting, meaning, spelling }
 
 // What an entry would become if it were in the notation with this name.
 pub data Reading { notation: Text, text: Text }
@@ -31,12 +31,6 @@ pub fn contradicts(entry: Str, notation: Notation) -> Bool {
   claim if is_usable(notation) { result == is_against(entry, notation) }
 
   number_in(entry, notation) is none and not is_blank(entry)
-}
-
-pub fn fits(notation: Notation, entries: [Str]) -> Bool {
-  claim if is_usable(notation) { result == could_be_in(entries, notation) }
-
-  not entries.any(entry => contradicts(entry, notation))
 }
 
 // Whether the notations all read the same number in the entry, down to its zeros.

@@ -26,7 +26,8 @@ fn main() {
 
 // Each row has a group mark of its own, so a candidate can be made to read any choice of rows.
 fn expect_quick(shape: Str, rules_out: fn(Int, Int) -> Bool) {
-  rows = List.filled_by(row_count, row => "1{mark_of(row)}234")
+  column = List.filled_by(row_count, row => "1{mark_of(row)}234").join("\n")
+  rows = column.lines()
   places = List.filled_by(row_count, row => row)
   candidates = List.filled_by(row_count + 1, candidate => Notation {
     ..english,

@@ -1,47 +1,40 @@
-// Lemmas for the claims about clues.
+// Shows that clues which are picked from the end of the batch backward are all needed.
 
 part of evidence
 
-// The code only looks at each clue's `rules_out`, and the claims are about its text.
-proof fn needed_clues_are_decisive(clues: [Clue], entries: [Str], candidates: [Notation]) {
-  require every clue in clues { is_accurate(clue, entries, candidates) }
-  require are_in_order(clues)
-  require every clue in clues { is_needed(clue, clues) }
-  require every candidate in candidates {
-    is_ruled_out(candidate, clues) or could_be_in(entries, candidate)
-  }
+spec fn is_first_against(index: Size, candidate: Notation, entries: [Str]) -> Bool {
+  index < entries.size
+    and is_against(entries[index], candidate)
+    and every earlier in 0..index { not is_against(entries[earlier], candidate) }
+}
 
-  claim are_decisive(clues, entries, candidates)
-
-  prove every candidate in candidates {
-    every clue in clues {
-      clue.rules_out.has(candidate) == is_against(clue.text, candidate)
+// Whether each clue is, for some candidate, the first entry against it and the only such clue.
+spec fn are_first_and_only(clues: [Clue], entries: [Str], candidates: [Notation]) -> Bool {
+  every clue in clues {
+    any candidate in candidates {
+      is_first_against(clue.index, candidate, entries)
+        and clues.count(other => is_against(other.text, candidate)) == 1
     }
   }
-
-  prove every clue in clues {
-    every ruled in clue.rules_out { candidates.has(ruled) }
-  }
 }
 
-pub proof fn survivors_need_no_clues(clues: [Clue], entries: [Str], candidates: [Notation]) {
-  spec ruled_out = candidates.filter(candidate => not could_be_in(entries, candidate))
-
-  require are_decisive(clues, entries, ruled_out)
-
-  claim are_decisive(clues, entries, candidates)
-
-  prove every clue in clues { is_accurate(clue, entries, candidates) } by {
-    prove is_accurate(clue, entries, ruled_out)
-    entry_rules_out_no_survivor(entries, clue.index, candidates)
+proof fn earlier_clue_spares_none(
+  added: Clue,
+  objection: Objection,
+  clues: [Clue],
+  entries: [Str],
+  candidates: [Notation],
+) {
+  require are_first_and_only(clues, entries, candidates)
+  require candidates.has(objection.candidate), not is_contradicted(objection.candidate, clues)
+  require is_first_against(added.index, objection.candidate, entries)
+  require is_accurate(added, entries, candidates)
+  require every clue in clues {
+    is_accurate(clue, entries, candidates) and added.index <= clue.index
   }
-}
 
-proof fn entry_rules_out_no_survivor(entries: [Str], index: Size, candidates: [Notation]) {
-  require index < entries.size
+  claim are_first_and_only([added] + clues, entries, candidates)
 
-  claim candidates
-      .filter(candidate => not could_be_in(entries, candidate))
-      .filter(candidate => is_against(entries[index], candidate))
-    == candidates.filter(candidate => is_against(entries[index], candidate))
+  prove every clue in clues { added.index < clue.index }
+  prove clues.count(other => is_against(other.text, objection.candidate)) == 0
 }
