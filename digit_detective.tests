@@ -1,4 +1,6 @@
-import ./notations { Grouping, common, english, german, indian, minus, parentheses, plain }
+import ./notations {
+  DigitSet, Grouping, Sign, common, english, german, indian, minus, parentheses, plain,
+}
 
 fn survivors_of(entries: [Str], candidates: [Notation]) -> List<Text> {
   rewrite(entries, candidates, plain).survivors.map(survivor => survivor.name)
@@ -110,4 +112,27 @@ test "a refusal says what's wrong" {
   expect refusal_of(["1"], []) == "there are no candidate notations"
   expect refusal_of(["1"], [Notation { ..english, decimal_mark: ',' }])
     == "the notation English can't be used: its decimal mark is also a group mark"
+}
+
+test "a refusal describes the very flaw that the notation has" {
+  odd = Notation { ..english, name: "odd" }
+  (flawed, description) = each(
+    (
+      Notation { ..odd, digits: DigitSet { chars: ['0'; 10] } },
+      "two of its digits are the same character",
+    ),
+    (Notation { ..odd, group_marks: ['0'] }, "one of its marks is also a digit"),
+    (Notation { ..odd, decimal_mark: ',' }, "its decimal mark is also a group mark"),
+    (
+      Notation { ..odd, decimal_mark: ' ' },
+      "one of its digits, or its decimal mark, is a space or a direction mark",
+    ),
+    (Notation { ..odd, negatives: [] }, "it needs a positive sign and a negative one"),
+    (
+      Notation { ..odd, negatives: [Sign { after: " Cr." }] },
+      "one of its signs holds a digit or the decimal mark",
+    ),
+    (Notation { ..odd, positives: [minus] }, "one of its signs is both positive and negative"),
+  )
+  expect refusal_of(["1"], [english, flawed]) == "the notation odd can't be used: {description}"
 }

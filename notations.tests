@@ -60,6 +60,18 @@ test "every ready-made notation has just these signs" {
 
 fn around_five(given: Sign) -> Text { "{given.before}5{given.after}" }
 
+test "the parts for making a notation are what their names say" {
+  expect [unsigned, plus, minus, typeset_minus, trailing_minus, parentheses].map(around_five)
+    == ["5", "+5", "-5", "\u{2212}5", "5-", "(5)"]
+  expect Text.from_chars(latin_digits.chars) == "0123456789"
+
+  nine_digits = Number { is_negative: false, whole: [1, 2, 3, 4, 5, 6, 7, 8, 9], fraction: [] }
+  (pattern, text) =
+    each((thousands, "123,456,789"), (lakhs, "12,34,56,789"), (myriads, "1,2345,6789"))
+  expect Text.from_chars(write(Notation { ..english, grouping: pattern }, nine_digits)) == text
+  expect pattern.min_digits == 0 and not pattern.is_required
+}
+
 test "every ready-made notation reads its signs" {
   source = each(common + [plain])
   (pattern, is_negative) =
