@@ -82,9 +82,7 @@ pub fn find_clues(entries: [Str], candidates: [Notation]) -> List<Clue> {
     invariant are_first_and_only(clues, entries, candidates)
 
     if is_ruled_out(objection.candidate, clues) { continue }
-    clue = clue_at(objection.index, entries, candidates)
-    proof earlier_clue_spares_none(clue, objection, clues, entries, candidates)
-    clues.insert(0, clue)
+    clues.insert(0, clue_at(objection.index, entries, candidates))
   }
 
   clues

@@ -17,24 +17,3 @@ spec fn are_first_and_only(clues: [Clue], entries: [Str], candidates: [Notation]
     }
   }
 }
-
-proof fn earlier_clue_spares_none(
-  added: Clue,
-  objection: Objection,
-  clues: [Clue],
-  entries: [Str],
-  candidates: [Notation],
-) {
-  require are_first_and_only(clues, entries, candidates)
-  require candidates.has(objection.candidate), not is_contradicted(objection.candidate, clues)
-  require is_first_against(added.index, objection.candidate, entries)
-  require is_accurate(added, entries, candidates)
-  require every clue in clues {
-    is_accurate(clue, entries, candidates) and added.index <= clue.index
-  }
-
-  claim are_first_and_only([added] + clues, entries, candidates)
-
-  prove every clue in clues { added.index < clue.index }
-  prove clues.count(other => is_against(other.text, objection.candidate)) == 0
-}
