@@ -2,7 +2,8 @@
 
 ## Open questions
 - Is "0,123" evidence? We take it for a fraction, so it rules out the comma as a group mark, as "0.123" does the period. The cost is that an English column of whole numbers padded to four digits, such as "0,123" and "1,234", comes out a thousand times too small, with no failure. Python's `05,` format writes that. The alternative is never to be wrong, and leave every column like "0.567" and "1.234" ambiguous. All other padded numbers may be grouped, such as "0,123.50", "0 123" and "001,234".
-- Should a header or "N/A" stop a batch? It contradicts every notation, so by the spec it does, and it's named. A blank entry doesn't, since it says nothing.
+- Should a header or "N/A" stop a batch? It contradicts every notation, so by the spec it does, and it's named. So does the lone "-" that accounting formats write for zero. A blank entry doesn't, since it says nothing. The alternative is to convert the rest, and mark those entries as unreadable.
+- Is a bare mark, as in "5,", evidence? We read it as a decimal mark, so one stray comma turns its neighbor "1,234" into 1.234, unless another entry contradicts that. The alternative is to refuse such entries, including the "5." that some formats really write.
 
 ## Rules that must always hold
 1. No digit of mine is lost, added, changed or moved across the decimal mark, however long the number is. Trailing zeros count.
