@@ -88,7 +88,11 @@ pub spec fn are_digits(notation: Notation, text: [Char]) -> Bool {
   every char in text { is_digit(notation, char) }
 }
 
-pub spec fn chars_of(text: Str) -> [Char] { text.chars.remaining() }
+// No program can hold a longer text. Without this test, each lemma about entries would have to show
+// that again, and an importer's proof fails to.
+pub spec fn chars_of(text: Str) -> [Char] {
+  if text.size <= Size.max_items() { text.chars.remaining() } else { [] }
+}
 
 pub spec fn is_digit(notation: Notation, char: Char) -> Bool { notation.digits.chars.has(char) }
 
