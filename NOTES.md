@@ -1,9 +1,8 @@
 # Notes
 
 ## Open questions
-- Is "0,123" evidence? We take it for a fraction, so it rules out the comma as a group mark, as "0.123" does the period. The cost is that an English column of whole numbers padded to four digits, such as "0,123" and "1,234", comes out a thousand times too small, with no failure. Python's `05,` format writes that. The alternative is never to be wrong, and leave every column like "0.567" and "1.234" ambiguous. All other padded numbers may be grouped, such as "0,123.50", "0 123" and "001,234".
-- Should a header or "N/A" stop a batch? It contradicts every notation, so by the spec it does, and it's named. So does the lone "-" that accounting formats write for zero. A blank entry doesn't, since it says nothing. The alternative is to convert the rest, and mark those entries as unreadable.
-- Is a bare mark, as in "5,", evidence? We read it as a decimal mark, so one stray comma turns its neighbor "1,234" into 1.234, unless another entry contradicts that. The alternative is to refuse such entries, including the "5." that some formats really write.
+- What if a unit is only part of a sign, as "R" is of a custom "CR"? We take an entry that some candidate reads as it stands to have no unit, so "5 CR" keeps its sign (rule 7), and "R5 CR" has the unit. The cost is that with a custom sign "-$", "-$5" has no unit, and rules out the candidates that lack that sign. The alternative is to refuse such a unit.
+- What if a usable label and a unit together spell a number? With the units "m" and "km" and the label "5 k", we read "5 km" as a number, so that none is skipped (rule 11). The alternative is to refuse such a label.
 
 ## Rules that must always hold
 1. No digit of mine is lost, added, changed or moved across the decimal mark, however long the number is. Trailing zeros count.
@@ -13,9 +12,13 @@
 5. The entries that are said to have settled the question would settle it by themselves, and each of them is needed.
 6. If no notation fits my whole batch, nothing is converted, and the entries that are named really do conflict. Every unreadable entry is among them.
 7. My entry is read as negative exactly when it has one of the notation's negative signs.
-8. No entry or notation can crash or hang my program.
+8. No entry, notation, unit or label can crash or hang my program.
+9. Units and labels are never evidence. The survivors and every number are just what I'd get by removing the units and blanking the labels myself.
+10. Each entry is reported with exactly the unit that it had.
+11. No number is skipped as a label, and no label comes back as a number.
 
 ## Other rules
+- Apart from "0,123" and "0.123", a padded number may be grouped, as in "0,123.50", "0 123" and "001,234".
 - "5." is read as 5 and "(5.)" as -5, and they're written without the mark. A dash after a bare mark is refused, since a price of "5.-" is five and not minus five.
 - ".5" gains no leading zero, "007" loses none, and "-0.00" keeps its sign.
 - A whole part that begins with a zero is written without group marks.
@@ -27,3 +30,9 @@
 - Digits after the decimal mark are never grouped, and an entry may not mix digit sets.
 - No clue can be spared, but a shorter list of clues may exist.
 - A conflict's message names five unreadable entries and five outliers at most, and counts the rest. It shows the first 60 characters of each, with quotes and backslashes escaped, and invisible characters written like `\u{200b}`. Its fields have them all, as they were given.
+- Messages show units and labels as they do entries.
+- A unit can't part the digits from their decimal mark, or split one side of a sign, so ".$5", "5$." and "5 C$R" are unreadable.
+- A unit fits if it's in one of its places, and leaves just one of a candidate's signs around the number. The longest is taken even if the number is then unreadable. So where group marks are required, with "S/" and "S/." listed, "S/.5000" is unreadable and isn't 0.5.
+- A unit's length is counted in characters, without the spaces and direction marks around it. Of equally long units, or of labels that differ only in those, the first listed is taken. Spaces inside a unit or a label have to match exactly.
+- A letter of any script counts at the end of a unit, with any accents or vowel signs on it, so with only "रु" listed, "रु.५००" is unreadable. Anything between the unit and the decimal mark lifts that rule, so "Rs .50" and "Rs-.50" are read.
+- An entry that is a label by itself has no unit, even if it's also another label with one.
