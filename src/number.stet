@@ -112,6 +112,13 @@ pub fn parse(notation: Notation, text: [Char]) -> Number? {
   number
 }
 
+// Whether what stands around the text's numerals is one of the notation's signs.
+pub fn is_signed(notation: Notation, text: [Char]) -> Bool {
+  start = text.find_where(char => notation.is_numeral(char)) else return false
+  last = text.find_last_where(char => notation.is_numeral(char)) else return false
+  parse_sign(notation, text[..start], text[last + 1..]) is not none
+}
+
 // Returns whether the sign is negative, or none if the notation has no such sign.
 fn parse_sign(notation: Notation, before: [Char], after: [Char]) -> Bool? {
   claim (result == false) == is_sign(notation.positives, before, after)

@@ -1,0 +1,66 @@
+// Finds the unit beside a number, such as "$" or "kr.", and takes it out.
+
+import unicode
+import ./notation { Notation }
+import ./number { is_signed }
+import ./sign { is_padding }
+import ./term { Term }
+
+// A unit's place in its list, and what's left of a text without that unit.
+pub data Split { unit_at: Size, rest: List<Char> }
+
+// Takes out the longest unit that fits. The digits and marks that it leaves have no say in that, or
+// "S/.5000" could fall back from the unit "S/." to "S/", and become a fraction.
+pub fn split_unit(text: [Char], units: [Term], candidates: [Notation]) -> Split? {
+  var best: Split? = none
+  for unit_at, unit in units {
+    if best is some(split) and units[split.unit_at].chars.size >= unit.chars.size { continue }
+    if without_unit(text, unit.chars, candidates) is some(rest) { best = Split { unit_at, rest } }
+  }
+
+  best
+}
+
+fn without_unit(text: [Char], unit: [Char], candidates: [Notation]) -> List<Char>? {
+  for start in 0..text.size {
+    trail = text[start..].strip_prefix(unit) else continue
+    if fits(text[..start], unit, trail, candidates) { return text[..start] + trail }
+  }
+
+  none
+}
+
+// All of the candidates will be given the same rest, so the unit has to be in its place for each
+// one that could read it.
+fn fits(lead: [Char], unit: [Char], trail: [Char], candidates: [Notation]) -> Bool {
+  if not candidates.any(candidate => is_in_place(candidate, lead, unit, trail)) { return false }
+  rest = lead + trail
+  candidates.any(candidate => is_signed(candidate, rest))
+    and candidates.all(
+      candidate => is_in_place(candidate, lead, unit, trail) or not is_signed(candidate, rest)
+    )
+}
+
+// A unit stands at either end of its entry, or next to the first or the last numeral. Each search
+// goes outward from the unit, which keeps an entry that's full of units from taking quadratic time.
+fn is_in_place(notation: Notation, lead: [Char], unit: [Char], trail: [Char]) -> Bool {
+  // The period in "Rs.500" more likely belongs to a spelling of the unit that wasn't listed.
+  if trail.first() == notation.decimal_mark and ends_in_letter(unit) { return false }
+
+  previous = lead.last_where(char => not is_padding(char)) else return true
+  next = trail.first_where(char => not is_padding(char)) else return true
+  if notation.is_numeral(next) {
+    lead.find_last_where(char => notation.is_numeral(char)) is none
+  } else {
+    notation.is_numeral(previous) and trail.find_where(char => notation.is_numeral(char)) is none
+  }
+}
+
+// An accent or a vowel sign belongs to the letter before it, as in "रु".
+pub fn ends_in_letter(unit: [Char]) -> Bool {
+  unit.last_where(char => not is_combining(char)) is some(base) and unicode.is_letter(base)
+}
+
+fn is_combining(char: Char) -> Bool {
+  unicode.category(char) is :nonspacing_mark | :spacing_mark | :enclosing_mark
+}
