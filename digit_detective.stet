@@ -9,10 +9,12 @@ must terminate
 must be proved
 
 import ./notations { Flaw, Notation }
-import ./src/conflict { explain, is_explained, leaves_no_candidate }
-import ./src/evidence { are_decisive, find_clues, is_ruled_out }
+import ./src/cell { Cell, cell_of }
+import ./src/conflict { explain, is_explained, leaves_no_candidate, requote_conflict }
+import ./src/evidence { are_decisive, find_clues, is_ruled_out, requote_clues }
 import ./src/grammar { is_usable }
 import ./src/reading { all_agree, are_rival_readings, convert }
+import ./src/term { Term }
 import ./src/value { could_be_in, is_only_padding, is_rewriting }
 
 pub type Clue = evidence.Clue
@@ -28,7 +30,9 @@ pub data Report {
   survivors: List<Notation>,
   // The entries that settled the question. By themselves they rule out all the other candidates.
   clues: List<Clue>,
-}
+  // Each entry's unit as it was listed, or none.
+  units: List<Text?>,
+} where units.size == outcomes.size
 
 pub type Refusal = no_candidates | flawed_notation(Text, Flaw) | conflict(Conflict)
 
@@ -43,8 +47,13 @@ pub Refusal is Shown {
 }
 
 // Rules out each candidate that an entry contradicts, and rewrites in the target notation each
-// entry that the survivors agree on.
-pub fn rewrite(entries: [Str], candidates: [Notation], target: Notation) -> Report fails Refusal {
+// entry that the survivors agree on. A number may carry one of the `units`, such as "$".
+pub fn rewrite(
+  entries: [Str],
+  candidates: [Notation],
+  target: Notation,
+  units: [Str] = [],
+) -> Report fails Refusal {
   spec are_usable = candidates.size > 0
     and is_usable(target)
     and every candidate in candidates { is_usable(candidate) }
@@ -107,12 +116,39 @@ pub fn rewrite(entries: [Str], candidates: [Notation], target: Notation) -> Repo
   for candidate in candidates { refuse_if_flawed(candidate) }
   refuse_if_flawed(target)
 
+  // Making cells would slow such a call by up to 40%.
+  if units.is_empty() { return rewrite_bare(entries, candidates, target) }
+
+  unit_terms = units.map(Term.new)
+  cells = entries.map(entry => cell_of(entry, unit_terms, candidates))
+  rewrite_cells(cells, entries, candidates, target)
+}
+
+// Rewrites what's left of the entries without their units, and then puts those in the report.
+fn rewrite_cells(cells: [Cell], entries: [Str], candidates: [Notation], target: Notation) -> Report
+    fails Refusal {
+  var report = rewrite_bare(
+    cells.map(cell => cell.bare[..]),
+    candidates,
+    target,
+  ) catch :conflict(found) {
+    fail :conflict(requote_conflict(found, entries))
+  }
+
+  report.clues = requote_clues(report.clues, entries)
+  for index, cell in cells { report.units[index] = cell.unit }
+  report
+}
+
+fn rewrite_bare(entries: [Str], candidates: [Notation], target: Notation) -> Report fails Refusal {
+  proved require candidates.size > 0 and candidates.all(is_usable) and is_usable(target)
+
   clues = find_clues(entries, candidates)
   survivors = candidates.filter(candidate => not is_ruled_out(candidate, clues))
   if survivors.is_empty() { fail :conflict(explain(entries, candidates)) }
 
   outcomes = entries.map(entry => convert(entry, survivors, target))
-  Report { outcomes, survivors, clues }
+  Report { outcomes, survivors, clues, units: List.filled_by(entries.size, _ => none) }
 }
 
 fn refuse_if_flawed(given: Notation) fails Refusal {

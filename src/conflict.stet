@@ -3,7 +3,9 @@
 part proofs/conflict
 
 import unicode
-import ./evidence { Clue, are_decisive, find_clues, is_accurate, is_contradicted, is_ruled_out }
+import ./evidence {
+  Clue, are_decisive, find_clues, is_accurate, is_contradicted, is_ruled_out, requote_clues,
+}
 import ./grammar { is_usable }
 import ./notation { Notation }
 import ./reading { contradicts }
@@ -183,6 +185,22 @@ fn entries_where(entries: [Str], is_wanted: pure fn(Str) -> Bool) -> List<Entry>
   }
 
   wanted
+}
+
+// Returns the same conflict, with the texts that this batch has in the places that it names.
+pub fn requote_conflict(conflict: Conflict, entries: [Str]) -> Conflict {
+  Conflict {
+    unreadable: requote(conflict.unreadable, entries),
+    clashing: requote_clues(conflict.clashing, entries),
+    closest: conflict.closest,
+    outliers: requote(conflict.outliers, entries),
+  }
+}
+
+fn requote(named: [Entry], entries: [Str]) -> List<Entry> {
+  proved require every entry in named { entry.index < entries.size }
+
+  named.map(entry => Entry { ..entry, text: entries[entry.index] })
 }
 
 pub Conflict is Shown {

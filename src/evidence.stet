@@ -118,3 +118,10 @@ fn clue_at(index: Size, entries: [Str], candidates: [Notation]) -> Clue {
   text = entries[index]
   Clue { index, text, rules_out: candidates.filter(candidate => contradicts(text, candidate)) }
 }
+
+// Returns the same clues, with the texts that this batch has in their places.
+pub fn requote_clues(clues: [Clue], entries: [Str]) -> List<Clue> {
+  proved require every clue in clues { clue.index < entries.size }
+
+  clues.map(clue => Clue { ..clue, text: entries[clue.index] })
+}
