@@ -13,8 +13,10 @@ import ./src/cell { Cell, cell_of }
 import ./src/conflict { explain, is_explained, leaves_no_candidate, requote_conflict }
 import ./src/evidence { are_decisive, find_clues, is_ruled_out, requote_clues }
 import ./src/grammar { is_usable }
+import ./src/quote { quoted }
 import ./src/reading { all_agree, are_rival_readings, convert }
 import ./src/term { Term }
+import ./src/unit { unit_flaw }
 import ./src/value { could_be_in, is_only_padding, is_rewriting }
 
 pub type Clue = evidence.Clue
@@ -22,6 +24,7 @@ pub type Conflict = conflict.Conflict
 pub type Entry = conflict.Entry
 pub type Outcome = reading.Outcome
 pub type Reading = reading.Reading
+pub type UnitFlaw = unit.UnitFlaw
 
 pub data Report {
   // One for each entry, in the same order.
@@ -34,13 +37,18 @@ pub data Report {
   units: List<Text?>,
 } where units.size == outcomes.size
 
-pub type Refusal = no_candidates | flawed_notation(Text, Flaw) | conflict(Conflict)
+pub type Refusal =
+  | no_candidates
+  | flawed_notation(Text, Flaw)
+  | flawed_unit(Text, UnitFlaw)
+  | conflict(Conflict)
 
 pub Refusal is Shown {
   fn text(self) -> Text {
     match self {
       :no_candidates => "there are no candidate notations"
       :flawed_notation(name, flaw) => "the notation {name} can't be used: {flaw.description}"
+      :flawed_unit(listed, flaw) => "the unit {quoted(listed)} can't be used: {flaw.description}"
       :conflict(found) => "{found}"
     }
   }
@@ -120,6 +128,7 @@ pub fn rewrite(
   if units.is_empty() { return rewrite_bare(entries, candidates, target) }
 
   unit_terms = units.map(Term.new)
+  refuse_flawed_terms(unit_terms, candidates + [target])
   cells = entries.map(entry => cell_of(entry, unit_terms, candidates))
   rewrite_cells(cells, entries, candidates, target)
 }
@@ -155,6 +164,12 @@ fn refuse_if_flawed(given: Notation) fails Refusal {
   claim fails == not is_usable(given)
 
   if given.flaw() is some(flaw) { fail :flawed_notation(given.name, flaw) }
+}
+
+fn refuse_flawed_terms(units: [Term], given: [Notation]) fails Refusal {
+  for term in units {
+    if unit_flaw(term.chars, given) is some(flaw) { fail :flawed_unit(term.listed, flaw) }
+  }
 }
 
 // The first entry of a batch that the survivors disagree on.

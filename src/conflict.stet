@@ -2,20 +2,17 @@
 
 part proofs/conflict
 
-import unicode
 import ./evidence {
   Clue, are_decisive, find_clues, is_accurate, is_contradicted, is_ruled_out, requote_clues,
 }
 import ./grammar { is_usable }
 import ./notation { Notation }
+import ./quote { quoted_at }
 import ./reading { contradicts }
 import ./value { could_be_in, is_against }
 
 // A message names this many entries of a list, and counts the rest.
 const max_entries_in_message = 5
-
-// A message shows this many characters of an entry.
-const max_chars_in_quote = 60
 
 // An entry, and its place in the batch counted from 0.
 pub data Entry { index: Size, text: Text }
@@ -208,7 +205,7 @@ pub Conflict is Shown {
     var reasons = List<Text>()
     if not @unreadable.is_empty() { reasons.push("no candidate reads {listed(@unreadable)}") }
     if not @clashing.is_empty() {
-      clashing = @clashing.map(clue => quoted(clue.text, clue.index))
+      clashing = @clashing.map(clue => quoted_at(clue.text, clue.index))
       reasons.push("no one candidate reads {clashing.join(" and ")}")
       reasons.push("{@closest.name} comes closest, but doesn't read {listed(@outliers)}")
     }
@@ -218,20 +215,8 @@ pub Conflict is Shown {
 }
 
 fn listed(entries: [Entry]) -> Text {
-  named = entries.first_items(max_entries_in_message).map(entry => quoted(entry.text, entry.index))
+  named =
+    entries.first_items(max_entries_in_message).map(entry => quoted_at(entry.text, entry.index))
   unnamed = entries.size - named.size
   if unnamed == 0 { named.join(", ") } else { "{named.join(", ")} or {unnamed} more" }
-}
-
-fn quoted(text: Str, index: Size) -> Text {
-  shown = text.first_chars(max_chars_in_quote)
-  ellipsis = if shown.size < text.size { "..." } else { "" }
-  "\"{shown.char_list().map(escaped).join("")}\"{ellipsis} (index {index})"
-}
-
-// An entry comes from outside, and a character that can't be seen may be just what's wrong with it.
-fn escaped(char: Char) -> Text {
-  if char is '"' | '\\' { return "\\{char}" }
-  if unicode.is_printable(char) and not unicode.is_default_ignorable(char) { return "{char}" }
-  "\\u\{{Int(char).hex(1)}\}"
 }

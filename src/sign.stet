@@ -33,3 +33,8 @@ internal fn Sign.matches(self, before: [Char], after: [Char]) -> Bool {
 internal fn Sign.looks_like(self, other: Sign) -> Bool {
   @matches(other.before.char_list(), other.after.char_list())
 }
+
+internal fn Sign.has_side(self, side: [Char]) -> Bool {
+  without_padding(side) == without_padding(@before.char_list())
+    or without_padding(side) == without_padding(@after.char_list())
+}

@@ -6,6 +6,33 @@ import ./number { is_signed }
 import ./sign { is_padding }
 import ./term { Term }
 
+pub table UnitFlaw | description: Str {
+  blank            | "it's blank"
+  holds_digit      | "it holds a digit of a candidate or the target"
+  is_mark          | "it's a decimal mark or a group mark of a candidate or the target"
+  is_sign          | "it's one side of a sign of a candidate or the target"
+}
+
+// Returns a reason why this unit can't be used with these notations, if there is one.
+pub fn unit_flaw(unit: [Char], notations: [Notation]) -> UnitFlaw? {
+  if unit.is_empty() { return :blank }
+  if notations.any(notation => unit.any(char => notation.digits.has(char))) { return :holds_digit }
+  if unit is [char]
+      and notations.any(
+        notation => char == notation.decimal_mark or notation.group_marks.has(char)
+      ) {
+    return :is_mark
+  }
+
+  if notations.any(
+    notation => (notation.positives + notation.negatives).any(sign => sign.has_side(unit))
+  ) {
+    return :is_sign
+  }
+
+  none
+}
+
 // A unit's place in its list, and what's left of a text without that unit.
 pub data Split { unit_at: Size, rest: List<Char> }
 

@@ -1,7 +1,7 @@
 // Columns that have units and labels, as a caller sees them.
 
 import ../digit_detective { Clue, Conflict, Entry, Reading, rewrite }
-import ../notations { Notation, Sign, english, german, indian, plain, unsigned }
+import ../notations { Notation, Sign, arabic, english, german, indian, plain, swiss, unsigned }
 
 const both: List<Notation> = [english, german]
 
@@ -54,4 +54,36 @@ test "a unit isn't taken out of a sign, even if another sign would be left" {
   report = rewrite(["5 DR", "R5 DR", "5 R"], [ledger], plain, units: ["R"])
   expect report.texts() == ["-5", "-5", "5"]
   expect report.units == [none, "R", "R"]
+}
+
+test "an unusable unit is refused by name" {
+  expect rewrite(["5"], both, plain, units: [" "]) fails :flawed_unit(" ", :blank)
+  expect rewrite(["5"], both, plain, units: ["m2"]) fails :flawed_unit("m2", :holds_digit)
+  expect rewrite(["5"], both, plain, units: [","]) fails :flawed_unit(",", :is_mark)
+  expect rewrite(["5"], both, plain, units: [")"]) fails :flawed_unit(")", :is_sign)
+  expect rewrite(["5"], both, plain, units: ["$", " + ", ""]) fails :flawed_unit(" + ", :is_sign)
+  expect rewrite(["5"], both, plain, units: ["m²", ".-", "()", "'", "٥"]).texts() == ["5"]
+}
+
+test "a unit has to be usable in every candidate, and in the target" {
+  ledger = Notation { ..english, negatives: [Sign { after: " CR" }] }
+  (notation, unit) =
+    each((arabic, "m٢"), (arabic, "٫"), (swiss, "’ "), (ledger, "CR"), (ledger, "C R"))
+  (candidates, target) = each((both + [notation], plain), (both, notation))
+  expect rewrite(["5"], candidates, target, units: [unit]) fails :flawed_unit(_, _)
+}
+
+fn message_for(units: [Str]) -> Text? {
+  _ = rewrite(["5"], both, plain, units) catch refusal { return "{refusal}" }
+  none
+}
+
+test "a refusal says what's wrong with a unit" {
+  expect message_for(["\n"]) == `the unit "\u{a}" can't be used: it's blank`
+  expect message_for(["m2"])
+    == `the unit "m2" can't be used: it holds a digit of a candidate or the target`
+  expect message_for([","])
+    == `the unit "," can't be used: it's a decimal mark or a group mark of a candidate or the target`
+  expect message_for([")"])
+    == `the unit ")" can't be used: it's one side of a sign of a candidate or the target`
 }
