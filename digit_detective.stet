@@ -9,7 +9,7 @@ must terminate
 must be proved
 
 import ./notations { Flaw, Notation }
-import ./src/cell { Cell, cell_of }
+import ./src/cell { Cell, cell_of, label_flaw }
 import ./src/conflict { explain, is_explained, leaves_no_candidate, requote_conflict }
 import ./src/evidence { are_decisive, find_clues, is_ruled_out, requote_clues }
 import ./src/grammar { is_usable }
@@ -22,6 +22,7 @@ import ./src/value { could_be_in, is_only_padding, is_rewriting }
 pub type Clue = evidence.Clue
 pub type Conflict = conflict.Conflict
 pub type Entry = conflict.Entry
+pub type LabelFlaw = cell.LabelFlaw
 pub type Outcome = reading.Outcome
 pub type Reading = reading.Reading
 pub type UnitFlaw = unit.UnitFlaw
@@ -41,6 +42,7 @@ pub type Refusal =
   | no_candidates
   | flawed_notation(Text, Flaw)
   | flawed_unit(Text, UnitFlaw)
+  | flawed_label(Text, LabelFlaw)
   | conflict(Conflict)
 
 pub Refusal is Shown {
@@ -49,18 +51,21 @@ pub Refusal is Shown {
       :no_candidates => "there are no candidate notations"
       :flawed_notation(name, flaw) => "the notation {name} can't be used: {flaw.description}"
       :flawed_unit(listed, flaw) => "the unit {quoted(listed)} can't be used: {flaw.description}"
+      :flawed_label(listed, flaw) => "the label {quoted(listed)} can't be used: {flaw.description}"
       :conflict(found) => "{found}"
     }
   }
 }
 
 // Rules out each candidate that an entry contradicts, and rewrites in the target notation each
-// entry that the survivors agree on. A number may carry one of the `units`, such as "$".
+// entry that the survivors agree on. A number may carry one of the `units`, such as "$", and an
+// entry may be one of the `labels`, such as a header or "N/A".
 pub fn rewrite(
   entries: [Str],
   candidates: [Notation],
   target: Notation,
   units: [Str] = [],
+  labels: [Str] = [],
 ) -> Report fails Refusal {
   spec are_usable = candidates.size > 0
     and is_usable(target)
@@ -125,15 +130,16 @@ pub fn rewrite(
   refuse_if_flawed(target)
 
   // Making cells would slow such a call by up to 40%.
-  if units.is_empty() { return rewrite_bare(entries, candidates, target) }
+  if units.is_empty() and labels.is_empty() { return rewrite_bare(entries, candidates, target) }
 
   unit_terms = units.map(Term.new)
-  refuse_flawed_terms(unit_terms, candidates + [target])
-  cells = entries.map(entry => cell_of(entry, unit_terms, candidates))
+  label_terms = labels.map(Term.new)
+  refuse_flawed_terms(unit_terms, label_terms, candidates + [target])
+  cells = entries.map(entry => cell_of(entry, unit_terms, label_terms, candidates))
   rewrite_cells(cells, entries, candidates, target)
 }
 
-// Rewrites what's left of the entries without their units, and then puts those in the report.
+// Rewrites what's left of the entries without their units and labels, and then reports those too.
 fn rewrite_cells(cells: [Cell], entries: [Str], candidates: [Notation], target: Notation) -> Report
     fails Refusal {
   var report = rewrite_bare(
@@ -145,7 +151,11 @@ fn rewrite_cells(cells: [Cell], entries: [Str], candidates: [Notation], target: 
   }
 
   report.clues = requote_clues(report.clues, entries)
-  for index, cell in cells { report.units[index] = cell.unit }
+  for index, cell in cells {
+    report.units[index] = cell.unit
+    if cell.label is some(label) { report.outcomes[index] = :label(label) }
+  }
+
   report
 }
 
@@ -166,9 +176,13 @@ fn refuse_if_flawed(given: Notation) fails Refusal {
   if given.flaw() is some(flaw) { fail :flawed_notation(given.name, flaw) }
 }
 
-fn refuse_flawed_terms(units: [Term], given: [Notation]) fails Refusal {
+fn refuse_flawed_terms(units: [Term], labels: [Term], given: [Notation]) fails Refusal {
   for term in units {
     if unit_flaw(term.chars, given) is some(flaw) { fail :flawed_unit(term.listed, flaw) }
+  }
+
+  for term in labels {
+    if label_flaw(term, units, given) is some(flaw) { fail :flawed_label(term.listed, flaw) }
   }
 }
 
@@ -182,7 +196,8 @@ pub Ambiguity is Shown {
   }
 }
 
-// Returns the whole batch as text, with "" for a blank entry. It fails if any entry is ambiguous.
+// Returns the whole batch as text, with "" for a blank entry and each label in its row. It fails if
+// any entry is ambiguous.
 pub fn Report.texts(self) -> List<Text> fails Ambiguity {
   claim fails == @outcomes.any(outcome => outcome is :ambiguous(_))
   claim if fails Ambiguity { index, readings } {
@@ -192,14 +207,18 @@ pub fn Report.texts(self) -> List<Text> fails Ambiguity {
 
   claim if succeeds {
     result.size == @outcomes.size and every index, outcome in @outcomes {
-      if outcome is :converted(text) { result[index] == text } else { result[index] == "" }
+      if outcome is :converted(text) | :label(text) {
+        result[index] == text
+      } else {
+        result[index] == ""
+      }
     }
   }
 
   var texts = List<Text>()
   for index, outcome in @outcomes {
     match outcome {
-      :converted(text) => texts.push(text)
+      :converted(text) | :label(text) => texts.push(text)
       :blank => texts.push("")
       :ambiguous(readings) => fail Ambiguity { index, readings }
     }

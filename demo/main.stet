@@ -36,6 +36,7 @@ fn describe(outcome: Outcome) -> Text {
       "could be {choices.join(" or ")}"
     }
     :blank => "is blank"
+    :label(label) => "is the label {label}"
   }
 }
 

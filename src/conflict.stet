@@ -18,7 +18,7 @@ const max_entries_in_message = 5
 pub data Entry { index: Size, text: Text }
 
 pub data Conflict {
-  // Every entry that contradicts all of the candidates, such as a header or "N/A".
+  // Every entry that contradicts all of the candidates, such as a header that isn't listed.
   unreadable: List<Entry>,
   // Entries that each fit some candidate, but rule out all of them together. None can be spared.
   // This is empty if the unreadable entries are the only trouble.
