@@ -13,7 +13,7 @@ import ./src/cell { Cell, cell_of, label_flaw }
 import ./src/conflict { explain, is_explained, leaves_no_candidate, requote_conflict }
 import ./src/evidence { are_decisive, find_clues, is_ruled_out, requote_clues }
 import ./src/grammar { is_usable }
-import ./src/quote { quoted }
+import ./src/quote { quoted, quoted_at }
 import ./src/reading { all_agree, are_rival_readings, convert }
 import ./src/term { Term }
 import ./src/unit { unit_flaw }
@@ -196,14 +196,31 @@ pub Ambiguity is Shown {
   }
 }
 
+// A unit, and the place in the batch of a number that carries it.
+pub data UnitUse { index: Size, unit: Text }
+
+// The first number of a batch that has a unit, and the first that has another.
+pub data MixedUnits { first: UnitUse, other: UnitUse }
+
+pub MixedUnits is Shown {
+  fn text(self) -> Text {
+    named = [@first, @other].map(found => quoted_at(found.unit, found.index))
+    "the numbers have different units: {named.join(" and ")}"
+  }
+}
+
 // Returns the whole batch as text, with "" for a blank entry and each label in its row. It fails if
-// any entry is ambiguous.
-pub fn Report.texts(self) -> List<Text> fails Ambiguity {
-  claim fails == @outcomes.any(outcome => outcome is :ambiguous(_))
+// any entry is ambiguous, or else if two numbers have different units, which the text wouldn't
+// show.
+pub fn Report.texts(self) -> List<Text> fails Ambiguity | MixedUnits {
+  claim (fails Ambiguity { .. }) == @outcomes.any(outcome => outcome is :ambiguous(_))
   claim if fails Ambiguity { index, readings } {
     @outcomes.find_where(outcome => outcome is :ambiguous(_)) == index
       and @outcomes[index] == :ambiguous(readings)
   }
+
+  claim fails == (@outcomes.any(outcome => outcome is :ambiguous(_)) or @has_mixed_units())
+  claim if fails MixedUnits { first, other } { @are_first_to_differ(first, other) }
 
   claim if succeeds {
     result.size == @outcomes.size and every index, outcome in @outcomes {
@@ -224,5 +241,52 @@ pub fn Report.texts(self) -> List<Text> fails Ambiguity {
     }
   }
 
+  if @mixed_units() is some(mixed) { fail mixed }
   texts
+}
+
+fn Report.mixed_units(self) -> MixedUnits? {
+  claim (result is not none) == @has_mixed_units()
+  claim if result is some(mixed) { @are_first_to_differ(mixed.first, mixed.other) }
+
+  first = try @first_unit_except(none)
+  MixedUnits { first, other: try @first_unit_except(first.unit) }
+}
+
+fn Report.first_unit_except(self, known: Text?) -> UnitUse? {
+  for index, found in @units {
+    if found is some(unit) and found != known and @outcomes[index] is :converted(_) {
+      return UnitUse { index, unit }
+    }
+  }
+
+  none
+}
+
+// The unit of the entry at this index, if that entry is a converted number.
+pub spec fn Report.unit_of_number(self, index: Int) -> Text? {
+  if 0 <= index < @outcomes.size and @outcomes[index] is :converted(_) {
+    @units[index]
+  } else {
+    none
+  }
+}
+
+pub spec fn Report.has_mixed_units(self) -> Bool {
+  any one in 0..@outcomes.size {
+    any other in 0..@outcomes.size {
+      @unit_of_number(one) is some(a) and @unit_of_number(other) is some(b) and a != b
+    }
+  }
+}
+
+pub spec fn Report.are_first_to_differ(self, first: UnitUse, other: UnitUse) -> Bool {
+  @unit_of_number(first.index) == first.unit
+    and @unit_of_number(other.index) == other.unit
+    and first.index < other.index
+    and first.unit != other.unit
+    and every index in 0..other.index {
+      @unit_of_number(index) is none
+        or (index >= first.index and @unit_of_number(index) == first.unit)
+    }
 }

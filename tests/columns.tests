@@ -1,6 +1,8 @@
 // Columns that have units and labels, as a caller sees them.
 
-import ../digit_detective { Clue, Conflict, Entry, Reading, rewrite }
+import ../digit_detective {
+  Ambiguity, Clue, Conflict, Entry, MixedUnits, Reading, UnitUse, rewrite,
+}
 import ../notations { Notation, Sign, arabic, english, german, indian, plain, swiss, unsigned }
 
 const both: List<Notation> = [english, german]
@@ -184,4 +186,27 @@ test "refusals come in order: candidates, notations, units, labels and then a co
   expect rewrite(["x"], both, muddled, [""], [""]) fails :flawed_notation(_, _)
   expect rewrite(["x"], both, plain, ["$", ""], [""]) fails :flawed_unit("", _)
   expect rewrite(["x"], both, plain, ["$"], ["N/A", "0", ""]) fails :flawed_label("0", _)
+}
+
+test "numbers with different units aren't given as one batch of text" {
+  report = rewrite(["5", "$5", "$6", "US$7", "8.50%"], both, plain, units: ["$", "US$", "%"])
+  expect report.texts() fails MixedUnits {
+    first: UnitUse { index: 1, unit: "$" },
+    other: UnitUse { index: 3, unit: "US$" },
+  }
+
+  message = report.texts().join(" ") catch mixed { "{mixed}" }
+  expect message == `the numbers have different units: "$" (index 1) and "US$" (index 3)`
+}
+
+test "labels, numbers without a unit and a unit that's listed twice don't mix units" {
+  expect rewrite(["€ -", "5", "$6", "€ -", "7 $"], both, plain, ["$", "€", " $"], ["-"]).texts()
+    == ["-", "5", "6", "-", "7"]
+}
+
+test "an ambiguous entry is reported ahead of mixed units, wherever it is" {
+  expect rewrite(["$5", "€6", "1.234"], both, plain, ["$", "€"]).texts() fails Ambiguity {
+    index: 2,
+    ..,
+  }
 }
