@@ -1,6 +1,7 @@
 // Compares the package with the model on generated batches.
 
-import ../digit_detective { Clue, Conflict, Entry, Outcome, Reading, rewrite }
+import unicode
+import ../digit_detective { Clue, Conflict, Entry, Outcome, Reading, Report, rewrite }
 import ../notations {
   Grouping, Notation, Sign, arabic, english, french, german, indian, international, parentheses,
   plain,
@@ -132,4 +133,98 @@ test "a batch of mixed notations and junk" (
   })
 
   expect_as_modeled(entries, (others + [first]).map(pick => pool[pick]), pool[target])
+}
+
+const units: List<Text> = ["$", "US$", " % ", "kr.", "R", ".د.ب"]
+const labels: List<Text> = ["-", " Q1 2024", "1.2.3", "n,a"]
+
+type UnitPick = Size where it < units.size
+type LabelPick = Size where it < labels.size
+type Place = first | before_digits | after_digits | last
+type Content = native(Cell) | stray(Stray) | label(LabelPick)
+data Row { content: Content, unit: UnitPick?, place: Place, has_space: Bool }
+
+// An entry, and what's left of it when it's cleaned by hand.
+data Sample { entry: Text, cleaned: Text, unit: Text? = none }
+
+fn sample_of(row: Row, source: Notation, candidates: [Notation]) -> Sample {
+  text: Text = match row.content {
+    :native(cell) => cell_in(source, cell)
+    :stray(:foreign(pick, cell)) => cell_in(pool[pick], cell)
+    :stray(:junk) => "N/A"
+    :label(pick) => labels[pick]
+  }
+
+  cleaned: Text = if row.content is :label(_) { "" } else { text }
+  pick = row.unit else return Sample { entry: text, cleaned }
+  if text == "" or survivors_of([cleaned], candidates).is_empty() {
+    return Sample { entry: text, cleaned }
+  }
+
+  chars = text.char_list()
+  at = match row.place {
+    :first => 0
+    :before_digits => cleaned.char_list().find_where(unicode.is_digit) else 0
+    :after_digits =>
+      cleaned.char_list().find_last_where(unicode.is_digit).map(last => last + 1) else chars.size
+    :last => chars.size
+  }
+
+  gap = if row.has_space { "\u{a0}\u{200f}" } else { "" }
+  entry =
+    "{Text.from_chars(chars[..at])}{gap}{units[pick].trim()}{gap}{Text.from_chars(chars[at..])}"
+  Sample { entry, cleaned, unit: units[pick] }
+}
+
+fn expect_as_if_cleaned(rows: [Row], source: Notation, candidates: [Notation], target: Notation) {
+  samples = rows.map(row => sample_of(row, source, candidates))
+  entries = samples.map(sample => sample.entry)
+  cleaned = rewrite(
+    samples.map(sample => sample.cleaned),
+    candidates,
+    target,
+  ) catch :conflict(conflict) {
+    expected = Conflict {
+      unreadable: conflict.unreadable.map(entry => Entry { ..entry, text: entries[entry.index] }),
+      clashing: conflict.clashing.map(clue => Clue { ..clue, text: entries[clue.index] }),
+      closest: conflict.closest,
+      outliers: conflict.outliers.map(entry => Entry { ..entry, text: entries[entry.index] }),
+    }
+
+    expect rewrite(entries, candidates, target, units, labels) fails :conflict(found)
+      and found == expected
+    return
+  }
+
+  report = rewrite(entries, candidates, target, units, labels)
+  expect report == Report {
+    outcomes: List.filled_by(rows.size, at => if rows[at].content is :label(pick) {
+      Outcome.label(labels[pick])
+    } else {
+      cleaned.outcomes[at]
+    }),
+    survivors: cleaned.survivors,
+    clues: cleaned.clues.map(clue => Clue { ..clue, text: entries[clue.index] }),
+    units: samples.map(sample => sample.unit),
+  }
+
+  // The clues settle the question by themselves, units and all.
+  expect rewrite(report.clues.map(clue => clue.text), candidates, target, units, labels).survivors
+    == report.survivors
+}
+
+test "a batch with units and labels comes out as if it had been cleaned by hand" (
+  rows: List<Row>,
+  source: Pick,
+  others: List<Pick>,
+  target: Pick,
+) {
+  candidates = (others + [source]).map(pick => pool[pick])
+  expect_as_if_cleaned(rows, pool[source], candidates, pool[target])
+  expect_as_if_cleaned(
+    rows.filter(row => row.content is not :stray(_)),
+    pool[source],
+    candidates,
+    pool[target],
+  )
 }

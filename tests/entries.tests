@@ -5,7 +5,7 @@ import ../digit_detective { rewrite }
 import ../notations {
   Grouping, Notation, Sign, common, english, french, lakhs, myriads, plain, thousands,
 }
-import ./model { model_value }
+import ./model { model_cell, model_value }
 
 fn expect_agreement(notation: Notation, alphabet: Str, max_size: Int) {
   var texts: List<Text> = [""]
@@ -25,6 +25,26 @@ fn value_of(entry: Str, notation: Notation) -> Text? {
 
 test "every arrangement of signs and spaces" {
   expect_agreement(each(english, french), "1.,+-() ", 5)
+}
+
+fn cell_of(entry: Str, units: [Str], labels: [Str], notation: Notation) -> (Text, Text?)? {
+  report = rewrite([entry], [notation], plain, units, labels) catch :conflict(_) { return none }
+  (report.texts()[0], report.units[0])
+}
+
+test "every arrangement of units and labels among signs, marks and spaces" {
+  units: List<Text> = ["$", "k", "k.", "k$"]
+  labels: List<Text> = ["-", "1.1.1"]
+  (notation, alphabet) = each((english, "1.- $k"), (english, "1()k."), (french, "1, $k"))
+  var texts: List<Text> = [""]
+  for _ in 0..6 {
+    texts = texts.flat_map(text => alphabet.char_list().map(char => "{text}{char}"))
+    for text in texts {
+      if text.is_blank() { continue }
+      expect (text, cell_of(text, units, labels, notation))
+        == (text, model_cell(text, units, labels, notation))
+    }
+  }
 }
 
 // The groups are small, so that a short text has several.

@@ -53,3 +53,51 @@ fn is_whole(whole: Str, notation: Notation) -> Bool {
     and groups[1..groups.size - 1].all(group => group.size == pattern.other_size)
     and groups[groups.size - 1].size == pattern.last_size
 }
+
+// Returns the entry's value or its label, and its unit, or none if the entry is unreadable.
+pub fn model_cell(entry: Str, units: [Str], labels: [Str], notation: Notation) -> (Text, Text?)? {
+  text = unicode.trim(entry)
+  if labels.has(text) { return (text, none) }
+  if model_value(text, notation) is some(value) { return (value, none) }
+
+  for unit in units.sorted_by(unit => -unit.char_count()) {
+    for beside in [text.strip_prefix(unit), text.strip_suffix(unit)] {
+      if beside is some(rest) and labels.has(unicode.trim(rest)) {
+        return (unicode.trim(rest), unit)
+      }
+    }
+
+    if value_with_unit(text, unit, notation) is some(value) { return (value, unit) }
+  }
+
+  none
+}
+
+// Tries the unit in each of its four places, with each sign. The only letters are those of ASCII.
+fn value_with_unit(text: Str, unit: Str, notation: Notation) -> Text? {
+  if unit[unit.size - 1].is_letter() and text.contains("{unit}{notation.decimal_mark}") {
+    return none
+  }
+
+  for sign in notation.positives + notation.negatives {
+    (before, after) = (sign.before.trim(), sign.after.trim())
+    for (left, right) in [(unit, ""[..]), (""[..], unit)] {
+      for layers in [[(left, right), (before, after)], [(before, after), (left, right)]] {
+        body = peeled(text, layers) else continue
+        if model_value("{before}{body}{after}", notation) is some(value) { return value }
+      }
+    }
+  }
+
+  none
+}
+
+fn peeled(text: Str, layers: [(Str, Str)]) -> Text? {
+  var rest = text
+  for (before, after) in layers {
+    inner = try rest.strip_prefix(before)
+    rest = unicode.trim(try inner.strip_suffix(after))
+  }
+
+  rest
+}
