@@ -12,6 +12,8 @@ fn main() {
   settle_by_the_last_row()
   name_one_stray_row()
   keep_three_million_digits()
+  keep_labels_in_their_rows()
+  refuse_entries_full_of_units()
 }
 
 fn settle_by_the_last_row() {
@@ -39,4 +41,32 @@ fn keep_three_million_digits() {
   zeros = "0".repeat(1_500_000)
   texts = rewrite(["1{".234".repeat(500_000)},{zeros}"], common, english).texts()
   if texts != ["1{",234".repeat(500_000)}.{zeros}"] { fail Wrong { what: "the long number" } }
+}
+
+fn keep_labels_in_their_rows() {
+  report = rewrite(column_of("1.234,50 €"), common, plain, units: ["€"], labels: ["Betrag", "N/A"])
+  if report.survivors != [german] { fail Wrong { what: "the survivors" } }
+  if report.texts() != column_of("1234.50") { fail Wrong { what: "the labeled rows" } }
+}
+
+fn column_of(number: Str) -> List<Text> {
+  var rows: List<Text> = ["Betrag"]
+  for row in 1..=row_count {
+    rows.push(if row % 100 == 0 { "N/A" } else { number })
+  }
+
+  rows
+}
+
+// Reading the whole entry again for each of its units would take hours.
+fn refuse_entries_full_of_units() {
+  repeats = 100_000
+  for piece in ["$", "1$", "$.", "$ ", "-$"] {
+    for edge in ["", " ", "x"] {
+      margin = edge.repeat(repeats)
+      entry = "{margin}{piece.repeat(repeats)}5{margin}"
+      _ = rewrite([entry], common, plain, ["$"], ["-"]) catch :conflict(_) { continue }
+      fail Wrong { what: "an entry with many units was read" }
+    }
+  }
 }
