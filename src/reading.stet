@@ -24,7 +24,7 @@ pub fn number_in(entry: Str, notation: Notation) -> Number? {
 pub fn is_blank(entry: Str) -> Bool {
   claim result == is_only_padding(entry)
 
-  entry.char_list().all(is_padding)
+  entry.chars.all(is_padding)
 }
 
 pub fn contradicts(entry: Str, notation: Notation) -> Bool {

@@ -49,7 +49,8 @@ pub fn split_unit(text: [Char], units: [Term], candidates: [Notation]) -> Split?
 }
 
 fn without_unit(text: [Char], unit: [Char], candidates: [Notation]) -> List<Char>? {
-  for start in 0..text.size {
+  for start, char in text {
+    if unit.first() != char { continue }  // This is much quicker than comparing slices.
     trail = text[start..].strip_prefix(unit) else continue
     if fits(text[..start], unit, trail, candidates) { return text[..start] + trail }
   }
