@@ -9,15 +9,16 @@ must terminate
 must be proved
 
 import ./notations { Flaw, Notation }
-import ./src/cell { Cell, cell_of, label_flaw }
-import ./src/conflict { explain, is_explained, leaves_no_candidate, requote_conflict }
-import ./src/evidence { are_decisive, find_clues, is_ruled_out, requote_clues }
+import ./src/cell { Cell, bare_texts, cells_of, label_flaw }
+import ./src/cleaning { is_usable_label, is_usable_unit }
+import ./src/conflict { explain, is_explained, is_requoted, leaves_no_candidate, requote_conflict }
+import ./src/evidence { are_decisive, are_requoted, find_clues, is_ruled_out, requote_clues }
 import ./src/grammar { is_usable }
 import ./src/quote { quoted, quoted_at }
-import ./src/reading { all_agree, are_rival_readings, convert }
-import ./src/term { Term }
+import ./src/reading { convert, is_outcome_of }
+import ./src/term { Term, terms_of }
 import ./src/unit { unit_flaw }
-import ./src/value { could_be_in, is_only_padding, is_rewriting }
+import ./src/value { could_be_in, is_rewriting }
 
 pub type Clue = evidence.Clue
 pub type Conflict = conflict.Conflict
@@ -67,63 +68,82 @@ pub fn rewrite(
   units: [Str] = [],
   labels: [Str] = [],
 ) -> Report fails Refusal {
-  spec are_usable = candidates.size > 0
+  spec unit_list = terms_of(units)
+  spec label_list = terms_of(labels)
+  spec all_given = candidates + [target]
+  spec are_notations_usable = candidates.size > 0
     and is_usable(target)
     and every candidate in candidates { is_usable(candidate) }
+  spec bad_unit = unit_list.find_where(term => not is_usable_unit(term.chars, all_given))
+  spec bad_label = label_list.find_where(term => not is_usable_label(term, unit_list, all_given))
+  spec are_usable = are_notations_usable and bad_unit is none and bad_label is none
+
+  // `bare` is the batch with its units removed and its labels blanked, as `cells_of` claims.
+  spec cells = cells_of(entries, unit_list, label_list, candidates)
+  spec bare = if units.is_empty() and labels.is_empty() { entries } else { bare_texts(cells) }
 
   claim never panics
   claim terminates
-  claim succeeds == (are_usable and any candidate in candidates { could_be_in(entries, candidate) })
+  claim succeeds == (are_usable and any candidate in candidates { could_be_in(bare, candidate) })
   claim (fails :no_candidates) == candidates.is_empty()
-  claim if not are_usable and not candidates.is_empty() {
+  claim if not are_notations_usable and not candidates.is_empty() {
     fails :flawed_notation(name, _)
-      and any given in candidates + [target] { given.name == name and not is_usable(given) }
+      and any given in all_given { given.name == name and not is_usable(given) }
+  }
+
+  claim if are_notations_usable and bad_unit is some(at) {
+    fails :flawed_unit(listed, _) and listed == units[at]
+  }
+
+  claim if are_notations_usable and bad_unit is none and bad_label is some(at) {
+    fails :flawed_label(listed, _) and listed == labels[at]
   }
 
   claim if are_usable and fails {
-    fails :conflict(found)
-      and is_explained(found, entries, candidates)
-      and leaves_no_candidate(found, candidates)
+    fails :conflict(found) and any of_bare: Conflict {
+      is_explained(of_bare, bare, candidates)
+        and leaves_no_candidate(of_bare, candidates)
+        and is_requoted(found, of_bare, entries)
+    }
   }
 
   claim if succeeds {
-    result.survivors == candidates.filter(candidate => could_be_in(entries, candidate))
+    result.survivors == candidates.filter(candidate => could_be_in(bare, candidate))
   }
 
   claim if succeeds {
     result.survivors.size > 0 and result.outcomes.size == entries.size
   }
 
+  // Each entry has just its own unit, and comes back as a label exactly if it's one.
   claim if succeeds {
-    every index, entry in entries {
-      (result.outcomes[index] is :blank) == is_only_padding(entry)
-        and (result.outcomes[index] is :converted(_))
-          == (not is_only_padding(entry) and all_agree(entry, result.survivors))
+    every index, parts in cells {
+      result.units[index] == parts.unit
+        and if parts.label is some(label) {
+          result.outcomes[index] == :label(label)
+        } else {
+          is_outcome_of(result.outcomes[index], bare[index], result.survivors, target)
+        }
     }
   }
 
   // Whichever candidate the batch was really written in, no number is changed.
   claim if succeeds {
-    every index, entry in entries {
+    every index, entry in bare {
       if result.outcomes[index] is :converted(text) {
         every source in candidates {
-          if could_be_in(entries, source) { is_rewriting(entry, source, text, target) }
+          if could_be_in(bare, source) { is_rewriting(entry, source, text, target) }
         }
       }
     }
   }
 
-  // An entry in doubt comes with what each survivor would have made of it.
+  // The clues are entries of the batch, they rule out all that it does, and each is needed.
   claim if succeeds {
-    every index, entry in entries {
-      if result.outcomes[index] is :ambiguous(readings) {
-        are_rival_readings(readings, entry, result.survivors, target)
-      }
+    any of_bare: List<Clue> {
+      are_decisive(of_bare, bare, candidates) and are_requoted(result.clues, of_bare, entries)
     }
   }
-
-  // The clues are entries of the batch, they rule out all that it does, and each is needed.
-  claim if succeeds { are_decisive(result.clues, entries, candidates) }
 
   if candidates.is_empty() { fail :no_candidates }
   for candidate in candidates { refuse_if_flawed(candidate) }
@@ -132,21 +152,19 @@ pub fn rewrite(
   // Making cells would slow such a call by up to 40%.
   if units.is_empty() and labels.is_empty() { return rewrite_bare(entries, candidates, target) }
 
-  unit_terms = units.map(Term.new)
-  label_terms = labels.map(Term.new)
+  unit_terms = terms_of(units)
+  label_terms = terms_of(labels)
   refuse_flawed_terms(unit_terms, label_terms, candidates + [target])
-  cells = entries.map(entry => cell_of(entry, unit_terms, label_terms, candidates))
-  rewrite_cells(cells, entries, candidates, target)
+  rewrite_cells(cells_of(entries, unit_terms, label_terms, candidates), entries, candidates, target)
 }
 
 // Rewrites what's left of the entries without their units and labels, and then reports those too.
 fn rewrite_cells(cells: [Cell], entries: [Str], candidates: [Notation], target: Notation) -> Report
     fails Refusal {
-  var report = rewrite_bare(
-    cells.map(cell => cell.bare[..]),
-    candidates,
-    target,
-  ) catch :conflict(found) {
+  proved require cells.size == entries.size
+  proved require candidates.size > 0 and candidates.all(is_usable) and is_usable(target)
+
+  var report = rewrite_bare(bare_texts(cells), candidates, target) catch :conflict(found) {
     fail :conflict(requote_conflict(found, entries))
   }
 
@@ -177,6 +195,16 @@ fn refuse_if_flawed(given: Notation) fails Refusal {
 }
 
 fn refuse_flawed_terms(units: [Term], labels: [Term], given: [Notation]) fails Refusal {
+  proved require given.all(is_usable)
+
+  claim if units.find_where(term => not is_usable_unit(term.chars, given)) is some(at) {
+    fails :flawed_unit(listed, _) and listed == units[at].listed
+  } else if labels.find_where(term => not is_usable_label(term, units, given)) is some(at) {
+    fails :flawed_label(listed, _) and listed == labels[at].listed
+  } else {
+    succeeds
+  }
+
   for term in units {
     if unit_flaw(term.chars, given) is some(flaw) { fail :flawed_unit(term.listed, flaw) }
   }

@@ -1,8 +1,14 @@
 // Takes the unit or the label out of an entry before any notation is weighed, so that neither is
 // ever evidence.
 
+import ./cleaning {
+  is_amount, is_cell_of, is_cell_of_amount, is_cell_of_label, is_label, is_number_in_any, is_pair,
+  is_untouched, is_usable_label, trimmed,
+}
+import ./grammar { chars_of, is_usable }
 import ./notation { Notation }
 import ./number { parse }
+import ./reading { joined }
 import ./term { Term, trim }
 import ./unit { split_unit }
 
@@ -10,14 +16,42 @@ import ./unit { split_unit }
 // any other entry as it stands.
 pub data Cell { bare: Text, unit: Text? = none, label: Text? = none }
 
+pub fn cells_of(
+  entries: [Str],
+  units: [Term],
+  labels: [Term],
+  candidates: [Notation],
+) -> List<Cell> {
+  proved require candidates.all(is_usable)
+
+  claim result.size == entries.size
+  claim every index, cell in result { is_cell_of(cell, entries[index], units, labels, candidates) }
+  claim if units.is_empty() and labels.is_empty() {
+    every index, cell in result { is_untouched(cell, entries[index]) }
+  }
+
+  entries.map(entry => cell_of(entry, units, labels, candidates))
+}
+
+pub fn bare_texts(cells: [Cell]) -> List<Str> { cells.map(cell => cell.bare[..]) }
+
 // A unit and a label can spell a number together, as "m" and "5 k" do if "km" is listed too. That
 // number mustn't be skipped, so it's tried first.
-pub fn cell_of(entry: Str, units: [Term], labels: [Term], candidates: [Notation]) -> Cell {
+fn cell_of(entry: Str, units: [Term], labels: [Term], candidates: [Notation]) -> Cell {
+  proved require candidates.all(is_usable)
+
+  claim is_cell_of(result, entry, units, labels, candidates)
+
   as_number(entry, units, candidates) else as_label(entry, units, labels) else Cell { bare: entry }
 }
 
 // Returns none unless some candidate reads the entry as a number, with or without a unit.
 fn as_number(entry: Str, units: [Term], candidates: [Notation]) -> Cell? {
+  proved require candidates.all(is_usable)
+
+  claim (result is not none) == is_amount(chars_of(entry), units, candidates)
+  claim if result is some(cell) { is_cell_of_amount(cell, entry, units, candidates) }
+
   text = entry.char_list()
 
   // This comes first, or a unit such as "R" could be taken out of a sign such as "CR".
@@ -25,14 +59,23 @@ fn as_number(entry: Str, units: [Term], candidates: [Notation]) -> Cell? {
 
   split = try split_unit(text, units, candidates)
   if not is_read(split.rest, candidates) { return none }
-  Cell { bare: Text.from_chars(split.rest), unit: units[split.unit_at].listed }
+  Cell { bare: joined(split.rest), unit: units[split.unit_at].listed }
 }
 
 fn is_read(text: [Char], candidates: [Notation]) -> Bool {
+  proved require candidates.all(is_usable)
+
+  claim result == is_number_in_any(text, candidates)
+
   candidates.any(candidate => parse(candidate, text) is not none)
 }
 
 fn as_label(entry: Str, units: [Term], labels: [Term]) -> Cell? {
+  claim (result is not none) == is_label(trimmed(chars_of(entry)), units, labels)
+  claim if result is some(cell) {
+    is_cell_of_label(cell, trimmed(chars_of(entry)), units, labels)
+  }
+
   chars = entry.char_list()
   text = trim(chars)
   if find_label(text, labels) is some(at) { return Cell { bare: "", label: labels[at].listed } }
@@ -44,6 +87,12 @@ fn as_label(entry: Str, units: [Term], labels: [Term]) -> Cell? {
 }
 
 fn find_label_beside(text: [Char], unit: [Char], labels: [Term]) -> Size? {
+  claim if result is some(at) {
+    at < labels.size and is_pair(text, unit, labels[at].chars)
+  } else {
+    every label in labels { not is_pair(text, unit, label.chars) }
+  }
+
   if text.strip_prefix(unit) is some(rest) and find_label(trim(rest), labels) is some(at) {
     return at
   }
@@ -62,6 +111,10 @@ pub table LabelFlaw | description: Str {
 
 // Returns a reason why this label can't be used with these units and notations, if there is one.
 pub fn label_flaw(label: Term, units: [Term], notations: [Notation]) -> LabelFlaw? {
+  proved require notations.all(is_usable)
+
+  claim (result is none) == is_usable_label(label, units, notations)
+
   if label.chars.is_empty() { return :blank }
   if notations.any(notation => as_number(label.listed, units, [notation]) is not none) {
     return :is_number

@@ -3,7 +3,8 @@
 part proofs/conflict
 
 import ./evidence {
-  Clue, are_decisive, find_clues, is_accurate, is_contradicted, is_ruled_out, requote_clues,
+  Clue, are_decisive, are_requoted, find_clues, is_accurate, is_contradicted, is_ruled_out,
+  requote_clues,
 }
 import ./grammar { is_usable }
 import ./notation { Notation }
@@ -93,6 +94,22 @@ pub spec fn is_clash_named(clashing: [Clue], entries: [Str], candidates: [Notati
   if not has_clash { return clashing.size == 0 }
   are_decisive(clashing, entries, candidates)
     and every clue in clashing { not is_against_all(clue.text, candidates) }
+}
+
+// Whether it's the same conflict, apart from having this batch's texts in the places that it names.
+pub spec fn is_requoted(quoted: Conflict, conflict: Conflict, entries: [Str]) -> Bool {
+  are_entries_requoted(quoted.unreadable, conflict.unreadable, entries)
+    and are_requoted(quoted.clashing, conflict.clashing, entries)
+    and quoted.closest == conflict.closest
+    and are_entries_requoted(quoted.outliers, conflict.outliers, entries)
+}
+
+pub spec fn are_entries_requoted(quoted: [Entry], named: [Entry], entries: [Str]) -> Bool {
+  quoted.size == named.size and every at, entry in quoted {
+    entry.index == named[at].index
+      and entry.index < entries.size
+      and entry.text == entries[entry.index]
+  }
 }
 
 pub fn explain(entries: [Str], candidates: [Notation]) -> Conflict {
@@ -186,6 +203,12 @@ fn entries_where(entries: [Str], is_wanted: pure fn(Str) -> Bool) -> List<Entry>
 
 // Returns the same conflict, with the texts that this batch has in the places that it names.
 pub fn requote_conflict(conflict: Conflict, entries: [Str]) -> Conflict {
+  proved require every entry in conflict.unreadable { entry.index < entries.size }
+  proved require every clue in conflict.clashing { clue.index < entries.size }
+  proved require every entry in conflict.outliers { entry.index < entries.size }
+
+  claim is_requoted(result, conflict, entries)
+
   Conflict {
     unreadable: requote(conflict.unreadable, entries),
     clashing: requote_clues(conflict.clashing, entries),
@@ -196,6 +219,8 @@ pub fn requote_conflict(conflict: Conflict, entries: [Str]) -> Conflict {
 
 fn requote(named: [Entry], entries: [Str]) -> List<Entry> {
   proved require every entry in named { entry.index < entries.size }
+
+  claim are_entries_requoted(result, named, entries)
 
   named.map(entry => Entry { ..entry, text: entries[entry.index] })
 }

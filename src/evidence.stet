@@ -119,9 +119,22 @@ fn clue_at(index: Size, entries: [Str], candidates: [Notation]) -> Clue {
   Clue { index, text, rules_out: candidates.filter(candidate => contradicts(text, candidate)) }
 }
 
+// Whether these are the same clues, apart from having the texts that this batch has in their
+// places.
+pub spec fn are_requoted(quoted: [Clue], clues: [Clue], entries: [Str]) -> Bool {
+  quoted.size == clues.size and every at, clue in quoted {
+    clue.index == clues[at].index
+      and clue.rules_out == clues[at].rules_out
+      and clue.index < entries.size
+      and clue.text == entries[clue.index]
+  }
+}
+
 // Returns the same clues, with the texts that this batch has in their places.
 pub fn requote_clues(clues: [Clue], entries: [Str]) -> List<Clue> {
   proved require every clue in clues { clue.index < entries.size }
+
+  claim are_requoted(result, clues, entries)
 
   clues.map(clue => Clue { ..clue, text: entries[clue.index] })
 }

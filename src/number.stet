@@ -3,6 +3,7 @@
 
 part proofs/number, proofs/whole_part, proofs/parts, proofs/spelling
 
+import ./cleaning { has_either_sign }
 import ./digits { Digit, DigitSet }
 import ./grammar {
   are_digits, chars_of, has_no_numeral, has_no_repeat, has_parts_at, has_sign, in_groups, is_digit,
@@ -114,6 +115,8 @@ pub fn parse(notation: Notation, text: [Char]) -> Number? {
 
 // Whether what stands around the text's numerals is one of the notation's signs.
 pub fn is_signed(notation: Notation, text: [Char]) -> Bool {
+  claim if is_usable(notation) { result == has_either_sign(notation, text) }
+
   start = text.find_where(char => notation.is_numeral(char)) else return false
   last = text.find_last_where(char => notation.is_numeral(char)) else return false
   parse_sign(notation, text[..start], text[last + 1..]) is not none

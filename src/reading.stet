@@ -57,19 +57,31 @@ pub spec fn are_rival_readings(
     }
 }
 
+// What becomes of an entry that has no unit and isn't a label.
+pub spec fn is_outcome_of(
+  outcome: Outcome,
+  entry: Str,
+  survivors: [Notation],
+  target: Notation,
+) -> Bool {
+  opaque
+
+  if is_only_padding(entry) { return outcome is :blank }
+  if all_agree(entry, survivors) {
+    outcome is :converted(text)
+      and every survivor in survivors { is_rewriting(entry, survivor, text, target) }
+  } else {
+    outcome is :ambiguous(readings) and are_rival_readings(readings, entry, survivors, target)
+  }
+}
+
 pub fn convert(entry: Str, survivors: [Notation], target: Notation) -> Outcome {
   proved require survivors.size > 0 and is_usable(target)
   proved require every survivor in survivors {
     is_usable(survivor) and not is_against(entry, survivor)
   }
 
-  claim (result is :blank) == is_only_padding(entry)
-  claim (result is :converted(_)) == (not is_only_padding(entry) and all_agree(entry, survivors))
-  claim if result is :converted(text) {
-    every survivor in survivors { is_rewriting(entry, survivor, text, target) }
-  }
-
-  claim if result is :ambiguous(readings) { are_rival_readings(readings, entry, survivors, target) }
+  claim is_outcome_of(result, entry, survivors, target)
 
   if is_blank(entry) { return :blank }
   numbers =
@@ -93,7 +105,7 @@ fn text_of(number: Number, target: Notation) -> Text {
 }
 
 // `Text.from_chars` only claims the characters' codes, and the search is slow without this.
-fn joined(chars: [Char]) -> Text {
+pub fn joined(chars: [Char]) -> Text {
   claim chars_of(result) == chars
 
   text = Text.from_chars(chars)

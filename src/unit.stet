@@ -1,6 +1,11 @@
 // Finds the unit beside a number, such as "$" or "kr.", and takes it out.
 
 import unicode
+import ./cleaning {
+  first_fit, fits_at, fits_between, has_last_letter, is_longest_to_fit, is_placed_well,
+  is_usable_unit, rest_without,
+}
+import ./grammar { is_usable }
 import ./notation { Notation }
 import ./number { is_signed }
 import ./sign { is_padding }
@@ -15,6 +20,8 @@ pub table UnitFlaw | description: Str {
 
 // Returns a reason why this unit can't be used with these notations, if there is one.
 pub fn unit_flaw(unit: [Char], notations: [Notation]) -> UnitFlaw? {
+  claim (result is none) == is_usable_unit(unit, notations)
+
   if unit.is_empty() { return :blank }
   if notations.any(notation => unit.any(char => notation.digits.has(char))) { return :holds_digit }
   if unit is [char]
@@ -39,6 +46,15 @@ pub data Split { unit_at: Size, rest: List<Char> }
 // Takes out the longest unit that fits. The digits and marks that it leaves have no say in that, or
 // "S/.5000" could fall back from the unit "S/." to "S/", and become a fraction.
 pub fn split_unit(text: [Char], units: [Term], candidates: [Notation]) -> Split? {
+  proved require candidates.all(is_usable)
+
+  claim if result is some(split) {
+    is_longest_to_fit(split.unit_at, text, units, candidates)
+      and rest_without(text, units[split.unit_at].chars, candidates) == split.rest
+  } else {
+    every unit in units { rest_without(text, unit.chars, candidates) is none }
+  }
+
   var best: Split? = none
   for unit_at, unit in units {
     if best is some(split) and units[split.unit_at].chars.size >= unit.chars.size { continue }
@@ -49,10 +65,20 @@ pub fn split_unit(text: [Char], units: [Term], candidates: [Notation]) -> Split?
 }
 
 fn without_unit(text: [Char], unit: [Char], candidates: [Notation]) -> List<Char>? {
+  proved require candidates.all(is_usable)
+
+  claim result == rest_without(text, unit, candidates)
+
   for start, char in text {
+    invariant every earlier in 0..start { not fits_at(text, earlier, unit, candidates) }
+
     if unit.first() != char { continue }  // This is much quicker than comparing slices.
     trail = text[start..].strip_prefix(unit) else continue
-    if fits(text[..start], unit, trail, candidates) { return text[..start] + trail }
+    if fits(text[..start], unit, trail, candidates) {
+      prove fits_at(text, start, unit, candidates)
+      prove first_fit(text, unit, candidates) == start
+      return text[..start] + trail
+    }
   }
 
   none
@@ -61,6 +87,10 @@ fn without_unit(text: [Char], unit: [Char], candidates: [Notation]) -> List<Char
 // All of the candidates will be given the same rest, so the unit has to be in its place for each
 // one that could read it.
 fn fits(lead: [Char], unit: [Char], trail: [Char], candidates: [Notation]) -> Bool {
+  proved require candidates.all(is_usable)
+
+  claim result == fits_between(lead, unit, trail, candidates)
+
   if not candidates.any(candidate => is_in_place(candidate, lead, unit, trail)) { return false }
   rest = lead + trail
   candidates.any(candidate => is_signed(candidate, rest))
@@ -72,6 +102,8 @@ fn fits(lead: [Char], unit: [Char], trail: [Char], candidates: [Notation]) -> Bo
 // A unit stands at either end of its entry, or next to the first or the last numeral. Each search
 // goes outward from the unit, which keeps an entry that's full of units from taking quadratic time.
 fn is_in_place(notation: Notation, lead: [Char], unit: [Char], trail: [Char]) -> Bool {
+  claim result == is_placed_well(notation, lead, unit, trail)
+
   // The period in "Rs.500" more likely belongs to a spelling of the unit that wasn't listed.
   if trail.first() == notation.decimal_mark and ends_in_letter(unit) { return false }
 
@@ -85,10 +117,12 @@ fn is_in_place(notation: Notation, lead: [Char], unit: [Char], trail: [Char]) ->
 }
 
 // An accent or a vowel sign belongs to the letter before it, as in "रु".
-pub fn ends_in_letter(unit: [Char]) -> Bool {
+fn ends_in_letter(unit: [Char]) -> Bool {
+  claim result == has_last_letter(unit)
+
   unit.last_where(char => not is_combining(char)) is some(base) and unicode.is_letter(base)
 }
 
-fn is_combining(char: Char) -> Bool {
+pub fn is_combining(char: Char) -> Bool {
   unicode.category(char) is :nonspacing_mark | :spacing_mark | :enclosing_mark
 }

@@ -1,8 +1,9 @@
 import ../notations { Grouping, Sign, common, english, german }
+import ./term { terms_of }
 
 // Returns the unit as it was listed, and the rest of the entry.
 fn parts(entry: Str, units: [Str], candidates: [Notation] = common) -> (Text, Text)? {
-  split = try split_unit(entry.char_list(), units.map(Term.new), candidates)
+  split = try split_unit(entry.char_list(), terms_of(units), candidates)
   (units[split.unit_at], Text.from_chars(split.rest))
 }
 

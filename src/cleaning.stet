@@ -1,0 +1,200 @@
+// Which entries have a unit or are a label, and what's left of them. The claims hold the code to
+// this.
+//
+// It mustn't call the code that it judges. The exceptions are `is_padding`, `is_combining` and
+// `unicode.is_letter`, which are lists of characters.
+
+import unicode
+import ./cell { Cell }
+import ./grammar { chars_of, has_no_numeral, has_sign, is_digit, is_number, is_numeral, visible }
+import ./notation { Notation }
+import ./sign { is_padding }
+import ./term { Term }
+import ./unit { is_combining }
+
+// Whether the cell has the entry's unit and label, and just what's left without them.
+pub spec fn is_cell_of(
+  cell: Cell,
+  entry: Str,
+  units: [Term],
+  labels: [Term],
+  candidates: [Notation],
+) -> Bool {
+  opaque
+
+  text = chars_of(entry)
+  if is_amount(text, units, candidates) { return is_cell_of_amount(cell, entry, units, candidates) }
+  if is_label(trimmed(text), units, labels) {
+    return is_cell_of_label(cell, trimmed(text), units, labels)
+  }
+
+  is_untouched(cell, entry)
+}
+
+pub spec fn is_untouched(cell: Cell, entry: Str) -> Bool {
+  cell.bare == entry and cell.unit is none and cell.label is none
+}
+
+// Whether some candidate reads the text as a number, with or without a unit.
+pub spec fn is_amount(text: [Char], units: [Term], candidates: [Notation]) -> Bool {
+  is_number_in_any(text, candidates) or any at, unit in units {
+    is_longest_to_fit(at, text, units, candidates)
+      and rest_without(text, unit.chars, candidates) is some(rest)
+      and is_number_in_any(rest, candidates)
+  }
+}
+
+pub spec fn is_cell_of_amount(
+  cell: Cell,
+  entry: Str,
+  units: [Term],
+  candidates: [Notation],
+) -> Bool {
+  text = chars_of(entry)
+  if is_number_in_any(text, candidates) { return is_untouched(cell, entry) }
+  cell.label is none
+    and is_number_in_any(chars_of(cell.bare), candidates)
+    and any at, unit in units {
+      is_longest_to_fit(at, text, units, candidates)
+        and cell.unit == unit.listed
+        and rest_without(text, unit.chars, candidates) == chars_of(cell.bare)
+    }
+}
+
+pub spec fn is_number_in_any(text: [Char], candidates: [Notation]) -> Bool {
+  any candidate in candidates { is_number(candidate, text) }
+}
+
+// Whether the unit at this place in the list is the first of the longest that fit.
+pub spec fn is_longest_to_fit(
+  at: Int,
+  text: [Char],
+  units: [Term],
+  candidates: [Notation],
+) -> Bool {
+  unit = units.get(at) else return false
+  rest_without(text, unit.chars, candidates) is not none and every other_at, other in units {
+    rest_without(text, other.chars, candidates) is none
+      or other.chars.size < unit.chars.size
+      or (other.chars.size == unit.chars.size and other_at >= at)
+  }
+}
+
+// What's left of the text if the unit is taken out at the first place where it fits.
+pub spec fn rest_without(text: [Char], unit: [Char], candidates: [Notation]) -> [Char]? {
+  opaque
+
+  start = try first_fit(text, unit, candidates)
+  text[..start] + text[start + unit.size..]
+}
+
+pub spec fn first_fit(text: [Char], unit: [Char], candidates: [Notation]) -> Int? {
+  opaque
+
+  claim if result is some(start) { fits_at(text, start, unit, candidates) }
+  claim every at in 0..(result else text.size) { not fits_at(text, at, unit, candidates) }
+
+  range_list(0, text.size).find_where(at => fits_at(text, at, unit, candidates))
+}
+
+pub spec fn fits_at(text: [Char], start: Int, unit: [Char], candidates: [Notation]) -> Bool {
+  end = start + unit.size
+  0 <= start < end <= text.size
+    and text[start..end] == unit
+    and fits_between(text[..start], unit, text[end..], candidates)
+}
+
+// Whether what's left has a candidate's sign, and the unit is placed well for each such candidate.
+pub spec fn fits_between(
+  lead: [Char],
+  unit: [Char],
+  trail: [Char],
+  candidates: [Notation],
+) -> Bool {
+  opaque
+
+  candidates.any(candidate => has_either_sign(candidate, lead + trail))
+    and every candidate in candidates {
+      not has_either_sign(candidate, lead + trail) or is_placed_well(candidate, lead, unit, trail)
+    }
+}
+
+pub spec fn has_either_sign(notation: Notation, text: [Char]) -> Bool {
+  opaque
+
+  has_sign(notation, text, notation.positives) or has_sign(notation, text, notation.negatives)
+}
+
+pub spec fn is_placed_well(notation: Notation, lead: [Char], unit: [Char], trail: [Char]) -> Bool {
+  opaque
+
+  (before, after) = (visible(lead), visible(trail))
+  is_outside_sign = before.size == 0 or after.size == 0
+  is_just_before =
+    has_no_numeral(notation, lead) and after.size > 0 and is_numeral(notation, after[0])
+  is_just_after = has_no_numeral(notation, trail)
+    and before.size > 0
+    and is_numeral(notation, before[before.size - 1])
+  is_like_an_abbreviation = trail.first() == notation.decimal_mark and has_last_letter(unit)
+
+  (is_outside_sign or is_just_before or is_just_after) and not is_like_an_abbreviation
+}
+
+pub spec fn has_last_letter(unit: [Char]) -> Bool {
+  unit.find_last_where(char => not is_combining(char)) is some(at) and unicode.is_letter(unit[at])
+}
+
+// Whether a text with no padding at its ends is a label, alone or with a unit.
+pub spec fn is_label(text: [Char], units: [Term], labels: [Term]) -> Bool {
+  any label in labels {
+    label.chars == text or any unit in units { is_pair(text, unit.chars, label.chars) }
+  }
+}
+
+pub spec fn is_cell_of_label(cell: Cell, text: [Char], units: [Term], labels: [Term]) -> Bool {
+  cell.bare == "" and any label in labels {
+    cell.label == label.listed
+      and if cell.unit is some(listed) {
+        any unit in units {
+          unit.listed == listed and is_pair(text, unit.chars, label.chars)
+        }
+      } else {
+        label.chars == text
+      }
+  }
+}
+
+// Whether the text is the unit and the label in either order, with only padding between them.
+pub spec fn is_pair(text: [Char], unit: [Char], label: [Char]) -> Bool {
+  opaque
+
+  rest_size = text.size - unit.size
+  if rest_size < 0 { return false }
+  (text[..unit.size] == unit and trimmed(text[unit.size..]) == label)
+    or (text[rest_size..] == unit and trimmed(text[..rest_size]) == label)
+}
+
+pub spec fn trimmed(text: [Char]) -> [Char] {
+  opaque
+
+  start = text.find_where(char => not is_padding(char)) else return []
+  last = text.find_last_where(char => not is_padding(char)) else return []
+  text[start..last + 1]
+}
+
+pub spec fn is_usable_unit(unit: [Char], notations: [Notation]) -> Bool {
+  unit.size > 0 and every notation in notations {
+    not unit.any(char => is_digit(notation, char))
+      and unit != [notation.decimal_mark]
+      and notation.group_marks.all(mark => unit != [mark])
+      and every sign in notation.positives + notation.negatives {
+        visible(unit) != visible(chars_of(sign.before))
+          and visible(unit) != visible(chars_of(sign.after))
+      }
+  }
+}
+
+pub spec fn is_usable_label(label: Term, units: [Term], notations: [Notation]) -> Bool {
+  label.chars.size > 0
+    and every notation in notations { not is_amount(chars_of(label.listed), units, [notation]) }
+}
