@@ -1,11 +1,13 @@
 // Takes the unit or the label out of an entry before any notation is weighed, so that neither is
 // ever evidence.
 
+part proofs/cell
+
 import ./cleaning {
-  is_amount, is_cell_of, is_cell_of_amount, is_cell_of_label, is_label, is_number_in_any, is_pair,
-  is_untouched, is_usable_label, trimmed,
+  first_fit, hold_no_digit, is_amount, is_cell_of, is_cell_of_amount, is_cell_of_label, is_label,
+  is_number_in_any, is_pair, is_untouched, is_usable_label, keeps_number, rest_without, trimmed,
 }
-import ./grammar { chars_of, is_usable }
+import ./grammar { chars_of, is_digit, is_usable }
 import ./notation { Notation }
 import ./number { parse }
 import ./reading { joined }
@@ -30,6 +32,10 @@ pub fn cells_of(
     every index, cell in result { is_untouched(cell, entries[index]) }
   }
 
+  claim if hold_no_digit(units, candidates) {
+    every index, cell in result { keeps_number(cell, entries[index], candidates) }
+  }
+
   entries.map(entry => cell_of(entry, units, labels, candidates))
 }
 
@@ -41,6 +47,9 @@ fn cell_of(entry: Str, units: [Term], labels: [Term], candidates: [Notation]) ->
   proved require candidates.all(is_usable)
 
   claim is_cell_of(result, entry, units, labels, candidates)
+  claim if hold_no_digit(units, candidates) { keeps_number(result, entry, candidates) } by {
+    cell_keeps_number(result, entry, units, labels, candidates)
+  }
 
   as_number(entry, units, candidates) else as_label(entry, units, labels) else Cell { bare: entry }
 }

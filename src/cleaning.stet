@@ -31,6 +31,19 @@ pub spec fn is_cell_of(
   is_untouched(cell, entry)
 }
 
+// The harm that cleaning must never do, whichever rules say where a unit may stand.
+pub spec fn keeps_number(cell: Cell, entry: Str, candidates: [Notation]) -> Bool {
+  opaque
+
+  every candidate in candidates {
+    if cell.label is none {
+      candidate.digits.digits_of(chars_of(cell.bare)) == candidate.digits.digits_of(chars_of(entry))
+    } else {
+      not is_number(candidate, chars_of(entry))
+    }
+  }
+}
+
 pub spec fn is_untouched(cell: Cell, entry: Str) -> Bool {
   cell.bare == entry and cell.unit is none and cell.label is none
 }
@@ -180,6 +193,12 @@ pub spec fn trimmed(text: [Char]) -> [Char] {
   start = text.find_where(char => not is_padding(char)) else return []
   last = text.find_last_where(char => not is_padding(char)) else return []
   text[start..last + 1]
+}
+
+pub spec fn hold_no_digit(units: [Term], notations: [Notation]) -> Bool {
+  every unit in units {
+    every notation in notations { not unit.chars.any(char => is_digit(notation, char)) }
+  }
 }
 
 pub spec fn is_usable_unit(unit: [Char], notations: [Notation]) -> Bool {
