@@ -3,7 +3,9 @@
 import ../digit_detective {
   Ambiguity, Clue, Conflict, Entry, MixedUnits, Reading, UnitUse, rewrite,
 }
-import ../notations { Notation, Sign, arabic, english, german, indian, plain, swiss, unsigned }
+import ../notations {
+  Notation, Sign, arabic, english, french, german, indian, plain, swiss, unsigned,
+}
 
 const both: List<Notation> = [english, german]
 
@@ -209,4 +211,21 @@ test "an ambiguous entry is reported ahead of mixed units, wherever it is" {
     index: 2,
     ..,
   }
+}
+
+test "a usable label never comes back as a number, however it's padded" {
+  pieces: List<Text> = ["", "1", ".", "-", " ", "$", "k"]
+  label = each(pieces) + each(pieces) + each(pieces) + each(pieces)
+  entries: List<Text> = [label, " {label}", "{label}\u{a0}", "\u{200e}{label.trim()}"]
+  report = rewrite(
+    entries,
+    [english, french],
+    plain,
+    ["$", "k"],
+    [label],
+  ) catch :flawed_label(_, _) {
+    return
+  }
+
+  expect report.outcomes.all(outcome => outcome == :label(label))
 }
