@@ -18,23 +18,24 @@ fn main() {
 }
 ```
 
-`texts()` fails if any entry is still in doubt. To take the entries one at a time, match on `outcomes`, as [demo/main.stet](demo/main.stet) does. Build that with `stet build demo/main.stet -o tmp/demo`.
+`texts()` fails if any entry is still in doubt, or if the numbers have different [units](#units-and-labels). To take the entries one at a time, match on `outcomes`, as [demo/main.stet](demo/main.stet) does. Build that with `stet build demo/main.stet -o tmp/demo`.
 
 | In a `Report` | What it holds |
 |-|-|
-| `outcomes` | For each entry, `:converted(text)`, `:blank`, or `:ambiguous(readings)` with what each survivor would make of it |
+| `outcomes` | For each entry, `:converted(text)`, `:blank`, `:label(label)`, or `:ambiguous(readings)` with what each survivor would make of it |
 | `survivors` | The candidates that no entry contradicts |
 | `clues` | The entries that settled the question. Each has its `index` (from 0), its `text` and the candidates that it `rules_out` |
+| `units` | For each entry, its unit or `none` |
 
 If no notation fits the whole batch, `rewrite` fails with `:conflict(conflict)`, which prints as, for example, `no candidate reads "N/A" (index 3)`.
 
 | In a `Conflict` | What it holds |
 |-|-|
-| `unreadable` | Every entry that no candidate reads. Headers, currency symbols, percent signs and exponents aren't part of the ready-made notations |
+| `unreadable` | Every entry that no candidate reads. The ready-made notations don't read exponents, and a header, a currency symbol or a percent sign has to be listed as a label or a unit |
 | `clashing` | A few entries that each fit some candidate, but together fit none |
 | `closest`, `outliers` | The candidate that the fewest entries contradict, and the readable entries that do |
 
-It also fails with `:no_candidates`, or with `:flawed_notation(name, flaw)` if a notation is unusable, as when its decimal mark is also a group mark.
+It also fails with `:no_candidates`, or with `:flawed_notation(name, flaw)` if a notation is unusable, as when its decimal mark is also a group mark. Units and labels can be unusable too, as described below.
 
 ## Notations
 | Name | Example | Name | Example |
@@ -48,6 +49,8 @@ It also fails with `:no_candidates`, or with `:flawed_notation(name, flaw)` if a
 `common` lists those ten, and `plain` (1234567.89) is a target for text that a program will read. They all read `+5`, `-5`, `−5`, `5-` and `(5)`, accept numbers without group marks, and ignore spaces and direction marks around the digits. The answer is only as good as the candidates, so include every notation that the batch could be in.
 
 **`0,123` is always taken for a fraction.** So a column of whole numbers that are grouped and padded to four digits, such as `0,123` and `1,234`, is read as 0.123 and 1.234 if a candidate has a decimal comma, and is refused otherwise.
+
+**One stray or cut-off entry can settle a column.** A bare mark is read as a decimal mark, so a single `5,` turns its neighbor `1,234` into 1.234, unless another entry contradicts that. If your data may be damaged, look at the `clues`.
 
 A notation is plain data, so you can change one or make your own. In a list of marks or signs, all are read and the first is written.
 
@@ -72,23 +75,58 @@ fn main() {
 
 A `Grouping` can also leave short numbers ungrouped (`min_digits`), or treat missing marks as a contradiction (`is_required`).
 
+## Units and labels
+List the `units` that may stand beside a number, and the `labels` that may stand in place of one. Anything that isn't listed stops the batch, including a header, `N/A` or `-`.
+
+```stet
+import local/digit_detective { rewrite }
+import local/digit_detective/notations { english, german, plain }
+
+fn main() {
+  report = rewrite(
+    ["Amount", "$ 1,234.50", "$ -", "$ (12.00)", "7,000"],
+    candidates: [english, german],
+    target: plain,
+    units: ["$"],
+    labels: ["Amount", "-"],
+  )
+  Console.print(report.texts().join(" | "))  // Amount | 1234.50 | - | -12.00 | 7000
+  Console.print(report.units[1] else "no unit")  // $
+}
+```
+
+Both match exactly, case included, apart from the spaces and direction marks around them, and both are reported as you listed them. Neither is ever evidence. Clues and conflicts give entries as you passed them in, with their original indexes.
+
+**List every spelling of a unit,** such as both `Rs` and `Rs.`. The longest that fits is taken. A decimal mark may not directly follow a unit that ends in a letter, so with only `Rs` listed, `Rs.500` is unreadable. Other units have no such protection, since `$.50` has to be read. With `S/` listed and not `S/.`, the entry `S/.500` becomes `.500`.
+
+- **A number may carry one unit,** before or after its digits, and inside or outside its sign, as in `-$5`, `$-5`, `(5 €)` and `(5) €`. It's never scaled, so `8.50%` gives `8.50`.
+- **A label keeps its row,** and `texts()` puts the label there. It may have one unit before or after it, so `$ -` is the label `-` with the unit `$`. It never becomes zero.
+- **`texts()` fails with `MixedUnits`** if the numbers have two different units, unless it has an `Ambiguity` to report. `first` and `other` give the `index` and `unit` of the first number that has one, and of the first with another. Two spellings count as two units, so read such a column from `outcomes` and `units`.
+- **`rewrite` fails with `:flawed_unit(unit, flaw)`** for the first unit that's blank, or that holds a digit or is itself a mark or one side of a sign, in any candidate or the target. Otherwise it fails with **`:flawed_label(label, flaw)`** for the first label that's blank, or that one of those notations reads as a number, with or without a unit.
+
 ## What's proved
-These hold for every batch and every notation, including your own. The claims are on `rewrite` and `texts`, in [digit_detective.stet](digit_detective.stet).
+These hold for every batch, unit, label and notation, including your own. The claims are on `rewrite` and `texts`, in [digit_detective.stet](digit_detective.stet), and on `cells_of`, in [src/cell.stet](src/cell.stet).
 
 - **Every call ends, and none panics.** Running out of memory isn't covered.
+- **Units and labels are never evidence.** All that's said below of survivors, numbers, clues and conflicts holds of the batch with its units removed and its labels blanked. Clues and conflicts quote the entries as they were passed in.
+- **A number's unit** is the longest that fits, and just that is taken out of it. No digit goes with it. An entry that a candidate reads as it stands has no unit.
+- **An entry comes back as a label** exactly when it's a listed label, alone or with one unit, and no candidate reads it as a number, with or without a unit. It consists of the label and the unit that are reported.
 - **The survivors** are exactly the candidates in which every entry is blank or a number. A number is a whole part and a fraction, with at least one digit, inside one of the notation's signs. Its whole part has all of the pattern's group marks, or none where they aren't required. `0,123` and `0.123` aren't grouped numbers, and `5.-` isn't a signed one.
 - **The sign** is negative exactly when the entry has one of the notation's negative signs.
 - **No number is changed.** A converted text, in the target notation, has the sign and the digits that the entry has in every surviving notation, on the same sides of the decimal mark. That includes leading and trailing zeros. It's written in the target's pattern, with its first sign and group mark.
-- **Nothing is guessed.** An entry that isn't blank is converted exactly when the survivors agree on it. Otherwise it has each survivor's reading, in order and under that survivor's name, and they aren't all the same. `texts()` fails exactly when there's such an entry, and names the first.
+- **Nothing is guessed.** An entry that isn't blank or a label is converted exactly when the survivors agree on it. Otherwise it has each survivor's reading, in order and under that survivor's name, and they aren't all the same.
+- **`texts()` fails** exactly when there's such an entry, or else two numbers have different units, and it names the first. Otherwise each row holds its own number or label.
 - **The clues** are entries of the batch, in its order. Their texts rule out every other candidate, none of them can be spared, and each lists exactly the candidates that it contradicts.
-- **A batch is refused** exactly when there's no candidate, a notation is unusable, or no candidate fits. The refusal says which, and names an unusable notation if that's the cause.
+- **A batch is refused** exactly when there's no candidate, a notation, a unit or a label is unusable, or no candidate fits. The refusal says which, in that order, and names an unusable notation, or the first unusable unit or label.
 - **A conflict** names entries that together rule out every candidate. It lists every unreadable entry and every outlier, and no others. `closest` is the first of the candidates that the fewest entries contradict. `clashing` is filled exactly when the readable entries leave no candidate, and none of its entries can be spared.
 
-The proofs stop at two definitions, which are written apart from the reader and the writer. [src/grammar.stet](src/grammar.stet) says which texts are numbers and which notations are usable, and [src/value.stet](src/value.stet) says what a text means and how a number is spelled. No proof says that people write that way, or that your batch is in one of your candidates.
+The proofs stop at three definitions, which are written apart from the reader and the writer. [src/grammar.stet](src/grammar.stet) says which texts are numbers and which notations are usable, [src/cleaning.stet](src/cleaning.stet) says where a unit fits, what a label matches and which of them are usable, and [src/value.stet](src/value.stet) says what a text means and how a number is spelled. No proof says that people write that way, or that your batch is in one of your candidates.
 
 ## What's only tested
-- That those definitions are the intended ones. The package is compared with a separate, plain reader on every short text from a small alphabet, on every placing of group marks in up to 14 characters, on slips of one character in long numbers, and on generated batches.
+- That those definitions are the intended ones. The package is compared with a separate, plain reader on every short text from a small alphabet, on every placing of group marks in up to 14 characters, on slips of one character in long numbers, and on generated batches. Those with units and labels are compared with the same batches cleaned by hand.
 - The ready-made notations: their digits, marks, patterns and signs, and which are in `common`. Most are also checked against text that ICU wrote. `DigitSet.from_text`, which makes their digit sets, is only tested too.
 - Which characters are ignored around the digits, and so which entries are blank, and which count as the dash in `5.-`. The proofs share those two lists with the code, and tests check them on all of Unicode.
-- Which flaw is reported for an unusable notation, and the wording of messages.
-- Size and speed. A million rows, or a number with three million digits, take seconds. Weighing 600 candidates together takes about as long as trying each by itself.
+- Which characters count as a letter at the end of a unit. The proofs share Unicode's tables with the code.
+- Which label and unit are reported where an entry matches several, and that spaces around a usable label don't make it a number.
+- Which flaw is reported for an unusable notation, unit or label, and the wording of messages.
+- Size and speed. A million rows, with or without units, or a number with three million digits, take seconds. Weighing 600 candidates together takes about as long as trying each by itself.

@@ -25,4 +25,6 @@ try_example() {
 try_example 1 '1,234 | 12.50 | -7,000
 settled by 12,50'
 try_example 2 '(12,345.60)'
-echo "Both examples are proved, and print what the README says."
+try_example 3 'Amount | 1234.50 | - | -12.00 | 7000
+$'
+echo "The examples are proved, and print what the README says."
