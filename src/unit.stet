@@ -2,8 +2,7 @@
 
 import unicode
 import ./cleaning {
-  first_fit, fits_at, fits_between, has_last_letter, is_longest_to_fit, is_placed_well,
-  is_usable_unit, rest_without,
+  fits_between, has_last_letter, is_longest_to_fit, is_placed_well, is_usable_unit, rest_without,
 }
 import ./grammar { is_usable }
 import ./notation { Notation }
@@ -70,15 +69,9 @@ fn without_unit(text: [Char], unit: [Char], candidates: [Notation]) -> List<Char
   claim result == rest_without(text, unit, candidates)
 
   for start, char in text {
-    invariant every earlier in 0..start { not fits_at(text, earlier, unit, candidates) }
-
     if unit.first() != char { continue }  // This is much quicker than comparing slices.
     trail = text[start..].strip_prefix(unit) else continue
-    if fits(text[..start], unit, trail, candidates) {
-      prove fits_at(text, start, unit, candidates)
-      prove first_fit(text, unit, candidates) == start
-      return text[..start] + trail
-    }
+    if fits(text[..start], unit, trail, candidates) { return text[..start] + trail }
   }
 
   none

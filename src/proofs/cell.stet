@@ -33,7 +33,6 @@ proof fn rest_keeps_digits(notation: Notation, text: [Char], unit: [Char], candi
   }
 
   if first_fit(text, unit, candidates) is some(start) {
-    prove text == text[..start] + unit + text[start + unit.size..]
     prove notation.digits.digits_of(unit).size == 0
   }
 }
