@@ -39,7 +39,11 @@ pub fn cells_of(
   entries.map(entry => cell_of(entry, units, labels, candidates))
 }
 
-pub fn bare_texts(cells: [Cell]) -> List<Str> { cells.map(cell => cell.bare[..]) }
+pub fn bare_texts(cells: [Cell]) -> List<Str> {
+  claim result.size == cells.size and every index, cell in cells { result[index] == cell.bare }
+
+  cells.map(cell => cell.bare[..])
+}
 
 // A unit and a label can spell a number together, as "m" and "5 k" do if "km" is listed too. That
 // number mustn't be skipped, so it's tried first.
