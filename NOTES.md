@@ -1,12 +1,12 @@
 # Notes
 
 ## Open questions
-- What if a unit is only part of a sign, as "R" is of a custom "CR"? We take an entry that some candidate reads as it stands to have no unit, so "5 CR" keeps its sign (rule 7), and "R5 CR" has the unit. The cost is that with a custom sign "-$", "-$5" has no unit, and rules out the candidates that lack that sign. The alternative is to refuse such a unit.
-- What if a usable label and a unit together spell a number? With the units "m" and "km" and the label "5 k", we read "5 km" as a number, so that none is skipped (rule 11). The alternative is to refuse such a label.
+- What if a kept unit, written as the ticket says, changes the number (rule 2)? "Rs-.50" would become "-Rs.50", which is minus fifty if "Rs." is listed, and unreadable if it isn't. On just such numbers we add a space, never beside a digit: "-Rs .50", or "- $5" if "-$" is a unit too. A leading zero would break rule 1.
+- What if no space helps? In a target that writes "R" after a positive number and reads "DR" as negative, "5D" would become "5DR". We refuse that call and name the unit, so there's no report where there is one without the option (rule 13). The alternative is to try the unit outside the sign.
 
 ## Rules that must always hold
 1. No digit of mine is lost, added, changed or moved across the decimal mark, however long the number is. Trailing zeros count.
-2. What I get back, read in the target notation, is the number that I put in, with its sign.
+2. What I get back, read in the target notation, is the number that I put in, with its sign. If units are kept, it's read with the units that I listed.
 3. A notation is ruled out if one of my entries contradicts it, and never otherwise.
 4. Nothing is guessed: an entry is converted only if every surviving notation reads the same number in it.
 5. The entries that are said to have settled the question would settle it by themselves, and each of them is needed.
@@ -16,6 +16,8 @@
 9. Units and labels are never evidence. The survivors and every number are just what I'd get by removing the units and blanking the labels myself.
 10. Each entry is reported with exactly the unit that it had.
 11. No number is skipped as a label, and no label comes back as a number.
+12. If units are kept, a number is written with the one unit that it had, and a number that had none gains none.
+13. A report's survivors, clues and units are the same whether or not units are kept.
 
 ## Other rules
 - Apart from "0,123" and "0.123", a padded number may be grouped, as in "0,123.50", "0 123" and "001,234".
@@ -36,3 +38,7 @@
 - A unit's length is counted in characters, without the spaces and direction marks around it. Of equally long units, or of labels that differ only in those, the first listed is taken. Spaces inside a unit or a label have to match exactly.
 - A letter of any script counts at the end of a unit, with any accents or vowel signs on it, so with only "रु" listed, "रु.५००" is unreadable. Anything between the unit and the decimal mark lifts that rule, so "Rs .50" and "Rs-.50" are read.
 - An entry that is a label by itself has no unit, even if it's also another label with one.
+- An entry that a candidate reads as it stands has no unit. So the unit "R" never comes out of a custom sign "CR", and with a custom sign "-$", "-$5" has no unit.
+- Where a label and a unit together spell a number, it's a number, as "5 km" is with the units "m" and "km" and the label "5 k".
+- For a kept unit, a space counts anywhere between it and the digits, even in the sign, so "$- 5" becomes "-$ 5". A tab or a line break is a space, and a direction mark isn't.
+- If one survivor's digit is part of another's sign, the first survivor says which side of the digits a unit is on.
