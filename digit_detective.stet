@@ -14,6 +14,7 @@ import ./src/cleaning { is_usable_label, is_usable_unit, keeps_number }
 import ./src/conflict { explain, is_explained, is_requoted, leaves_no_candidate, requote_conflict }
 import ./src/evidence { are_decisive, are_requoted, find_clues, is_ruled_out, requote_clues }
 import ./src/grammar { is_usable }
+import ./src/kept_unit { with_unit }
 import ./src/quote { quoted, quoted_at }
 import ./src/reading { convert, is_outcome_of }
 import ./src/term { Term, terms_of }
@@ -60,13 +61,15 @@ pub Refusal is Shown {
 
 // Rules out each candidate that an entry contradicts, and rewrites in the target notation each
 // entry that the survivors agree on. A number may carry one of the `units`, such as "$", and an
-// entry may be one of the `labels`, such as a header or "N/A".
+// entry may be one of the `labels`, such as a header or "N/A". A number is written without its
+// unit, unless `keep_units` is set.
 pub fn rewrite(
   entries: [Str],
   candidates: [Notation],
   target: Notation,
   units: [Str] = [],
   labels: [Str] = [],
+  keep_units: Bool = false,
 ) -> Report fails Refusal {
   spec unit_list = terms_of(units)
   spec label_list = terms_of(labels)
@@ -160,7 +163,20 @@ pub fn rewrite(
   unit_terms = terms_of(units)
   label_terms = terms_of(labels)
   refuse_flawed_terms(unit_terms, label_terms, candidates + [target])
-  rewrite_cells(cells_of(entries, unit_terms, label_terms, candidates), entries, candidates, target)
+  batch = cells_of(entries, unit_terms, label_terms, candidates)
+  report = rewrite_cells(batch, entries, candidates, target)
+  if keep_units { with_units(report, batch, target) } else { report }
+}
+
+// Units go back once all else is settled, so that keeping them can change nothing but the texts.
+fn with_units(take report: Report, cells: [Cell], target: Notation) -> Report {
+  proved require report.outcomes.size == cells.size and report.survivors.size > 0
+
+  for index, cell in cells {
+    report.outcomes[index] = with_unit(report.outcomes[index], cell, report.survivors[0], target)
+  }
+
+  report
 }
 
 // Rewrites what's left of the entries without their units and labels, and then reports those too.

@@ -15,8 +15,8 @@ import ./term { Term, trim }
 import ./unit { split_unit }
 
 // `bare` is all that the notations get to see: a number without its unit, nothing for a label, and
-// any other entry as it stands.
-pub data Cell { bare: Text, unit: Text? = none, label: Text? = none }
+// any other entry as it stands. `unit_start` counts the characters before a number's unit.
+pub data Cell { bare: Text, unit: Text? = none, unit_start: Size = 0, label: Text? = none }
 
 pub fn cells_of(
   entries: [Str],
@@ -72,7 +72,7 @@ fn as_number(entry: Str, units: [Term], candidates: [Notation]) -> Cell? {
 
   split = try split_unit(text, units, candidates)
   if not is_read(split.rest, candidates) { return none }
-  Cell { bare: joined(split.rest), unit: units[split.unit_at].listed }
+  Cell { bare: joined(split.rest), unit: units[split.unit_at].listed, unit_start: split.start }
 }
 
 fn is_read(text: [Char], candidates: [Notation]) -> Bool {

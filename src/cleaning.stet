@@ -70,6 +70,7 @@ pub spec fn is_cell_of_amount(
     and any at, unit in units {
       is_longest_to_fit(at, text, units, candidates)
         and cell.unit == unit.listed
+        and first_fit(text, unit.chars, candidates) == cell.unit_start
         and rest_without(text, unit.chars, candidates) == chars_of(cell.bare)
     }
 }

@@ -2,7 +2,8 @@
 
 import unicode
 import ./cleaning {
-  fits_between, has_last_letter, is_longest_to_fit, is_placed_well, is_usable_unit, rest_without,
+  first_fit, fits_between, has_last_letter, is_longest_to_fit, is_placed_well, is_usable_unit,
+  rest_without,
 }
 import ./grammar { is_usable }
 import ./notation { Notation }
@@ -39,8 +40,8 @@ pub fn unit_flaw(unit: [Char], notations: [Notation]) -> UnitFlaw? {
   none
 }
 
-// A unit's place in its list, and what's left of a text without that unit.
-pub data Split { unit_at: Size, rest: List<Char> }
+// A unit's place in its list, where it starts in a text, and what's left of the text without it.
+pub data Split { unit_at: Size, start: Size, rest: List<Char> }
 
 // Takes out the longest unit that fits. The digits and marks that it leaves have no say in that, or
 // "S/.5000" could fall back from the unit "S/." to "S/", and become a fraction.
@@ -49,6 +50,7 @@ pub fn split_unit(text: [Char], units: [Term], candidates: [Notation]) -> Split?
 
   claim if result is some(split) {
     is_longest_to_fit(split.unit_at, text, units, candidates)
+      and first_fit(text, units[split.unit_at].chars, candidates) == split.start
       and rest_without(text, units[split.unit_at].chars, candidates) == split.rest
   } else {
     every unit in units { rest_without(text, unit.chars, candidates) is none }
@@ -57,21 +59,22 @@ pub fn split_unit(text: [Char], units: [Term], candidates: [Notation]) -> Split?
   var best: Split? = none
   for unit_at, unit in units {
     if best is some(split) and units[split.unit_at].chars.size >= unit.chars.size { continue }
-    if without_unit(text, unit.chars, candidates) is some(rest) { best = Split { unit_at, rest } }
+    start = find_unit(text, unit.chars, candidates) else continue
+    best = Split { unit_at, start, rest: text[..start] + text[start + unit.chars.size..] }
   }
 
   best
 }
 
-fn without_unit(text: [Char], unit: [Char], candidates: [Notation]) -> List<Char>? {
+fn find_unit(text: [Char], unit: [Char], candidates: [Notation]) -> Size? {
   proved require candidates.all(is_usable)
 
-  claim result == rest_without(text, unit, candidates)
+  claim result == first_fit(text, unit, candidates)
 
   for start, char in text {
     if unit.first() != char { continue }  // This is much quicker than comparing slices.
     trail = text[start..].strip_prefix(unit) else continue
-    if fits(text[..start], unit, trail, candidates) { return text[..start] + trail }
+    if fits(text[..start], unit, trail, candidates) { return start }
   }
 
   none

@@ -1,0 +1,67 @@
+// Numbers that are written with their units, as a caller sees them.
+
+import ../digit_detective { Ambiguity, Reading, rewrite }
+import ../notations { Notation, Sign, arabic, common, english, french, german, parentheses }
+
+const both: List<Notation> = [english, german]
+
+fn kept(
+  entry: Str,
+  units: [Str],
+  target: Notation = english,
+  candidates: [Notation] = both,
+) -> Text {
+  rewrite([entry], candidates, target, units, keep_units: true).texts()[0]
+}
+
+test "a price list keeps its units only if that's asked for" {
+  entries: List<Text> = ["Betrag", "1.234,50 €", "", "7,00€", "12"]
+  expect rewrite(entries, both, english, ["€"], ["Betrag"], keep_units: true).texts()
+    == ["Betrag", "1,234.50 €", "", "7.00€", "12"]
+  expect rewrite(entries, both, english, ["€"], ["Betrag"]).texts()
+    == ["Betrag", "1,234.50", "", "7.00", "12"]
+}
+
+test "a unit is written inside the sign, and not beside a label" {
+  entries: List<Text> = ["$1,234.50", "$-5", " $   (12.00)", "+$3", " $ - "]
+  report = rewrite(entries, both, german, ["$"], ["-"], keep_units: true)
+  expect report.texts() == ["$1.234,50", "-$5", "-$ 12,00", "$3", "-"]
+  expect report.outcomes[4] == :label("-")
+}
+
+test "each reading of an ambiguous entry has the unit" {
+  report = rewrite(["1.234 kr.", "17 kr."], both, english, ["kr."], keep_units: true)
+  expect report.outcomes == [
+    :ambiguous([
+      Reading { notation: "English", text: "1.234 kr." },
+      Reading { notation: "German", text: "1,234 kr." },
+    ]),
+    :converted("17 kr."),
+  ]
+  expect report.texts() fails Ambiguity { index: 0, .. }
+}
+
+test "spaces of any kind between a unit and the digits become one ordinary space" {
+  gap = each(" ", "   ", "\t", "\u{a0}", "\u{2009}", "\u{202f}", "\u{3000}", "\u{200f} \u{200e}")
+  expect kept(each("-${gap}5", "${gap}-5", "$-{gap}5", "$({gap}5)"), ["$"]) == "-$ 5"
+  expect kept(each("-5{gap}€", "5{gap}-€", "(5){gap}€", "(5.{gap}€)"), ["€"]) == "-5 €"
+  expect kept("${gap}.50", ["$"]) == "$ .50"
+}
+
+test "direction marks, and spaces anywhere else, leave no space" {
+  expect kept(each("-$\u{200e}5", "$\u{61c}-\u{feff}5", " - $5 ", "$(5 )"), [" $\u{200f}"]) == "-$5"
+  expect kept(each("( 5€ )", "5€ -", "- 5\u{200f}€ "), ["€"]) == "-5€"
+  expect kept("€1 234,5", ["€"], candidates: [french]) == "€1,234.5"
+  expect kept("1 234,5€", ["€"], candidates: [french]) == "1,234.5€"
+}
+
+test "a unit keeps its side whatever the digits and the signs are" {
+  expect kept("١٢٫٥ .د.ب", [".د.ب"], candidates: common) == "12.5 .د.ب"
+  expect kept("(12.5) sq ft", ["sq ft"], arabic) == "-١٢٫٥ sq ft"
+  expect kept("kr.5-", ["kr."], Notation { ..english, negatives: [parentheses] }) == "(kr.5)"
+
+  ledger = Notation { ..english, negatives: [Sign { after: " CR" }] }
+  expect rewrite(["R5 CR", "5R CR", "5 CRR", "5 CR"], [ledger], ledger, ["R"], keep_units: true)
+      .texts()
+    == ["R5 CR", "5R CR", "5 R CR", "5 CR"]
+}
