@@ -38,6 +38,8 @@ pub data Report {
   clues: List<Clue>,
   // Each entry's unit as it was listed, or none.
   units: List<Text?>,
+  // Whether the numbers in `outcomes` are written with their units.
+  shows_units: Bool = false,
 } where units.size == outcomes.size
 
 pub type Refusal =
@@ -158,7 +160,9 @@ pub fn rewrite(
   refuse_if_flawed(target)
 
   // Making cells would slow such a call by up to 40%.
-  if units.is_empty() and labels.is_empty() { return rewrite_bare(entries, candidates, target) }
+  if units.is_empty() and labels.is_empty() {
+    return Report { ..rewrite_bare(entries, candidates, target), shows_units: keep_units }
+  }
 
   unit_terms = terms_of(units)
   label_terms = terms_of(labels)
@@ -176,6 +180,7 @@ fn with_units(take report: Report, cells: [Cell], target: Notation) -> Report {
     report.outcomes[index] = with_unit(report.outcomes[index], cell, report.survivors[0], target)
   }
 
+  report.shows_units = true
   report
 }
 
@@ -259,8 +264,7 @@ pub MixedUnits is Shown {
 }
 
 // Returns the whole batch as text, with "" for a blank entry and each label in its row. It fails if
-// any entry is ambiguous, or else if two numbers have different units, which the text wouldn't
-// show.
+// any entry is ambiguous, or else if two numbers have different units that the text doesn't show.
 pub fn Report.texts(self) -> List<Text> fails Ambiguity | MixedUnits {
   claim (fails Ambiguity { .. }) == @outcomes.any(outcome => outcome is :ambiguous(_))
   claim if fails Ambiguity { index, readings } {
@@ -268,7 +272,9 @@ pub fn Report.texts(self) -> List<Text> fails Ambiguity | MixedUnits {
       and @outcomes[index] == :ambiguous(readings)
   }
 
-  claim fails == (@outcomes.any(outcome => outcome is :ambiguous(_)) or @has_mixed_units())
+  claim fails
+    == (@outcomes.any(outcome => outcome is :ambiguous(_))
+      or (not @shows_units and @has_mixed_units()))
   claim if fails MixedUnits { first, other } { @are_first_to_differ(first, other) }
 
   claim if succeeds {
@@ -290,7 +296,7 @@ pub fn Report.texts(self) -> List<Text> fails Ambiguity | MixedUnits {
     }
   }
 
-  if @mixed_units() is some(mixed) { fail mixed }
+  if not @shows_units and @mixed_units() is some(mixed) { fail mixed }
   texts
 }
 

@@ -1,7 +1,9 @@
 // Numbers that are written with their units, as a caller sees them.
 
-import ../digit_detective { Ambiguity, Reading, rewrite }
-import ../notations { Notation, Sign, arabic, common, english, french, german, parentheses }
+import ../digit_detective { Ambiguity, MixedUnits, Reading, Report, UnitUse, rewrite }
+import ../notations {
+  Notation, Sign, arabic, common, english, french, german, indian, parentheses, swiss,
+}
 
 const both: List<Notation> = [english, german]
 
@@ -64,4 +66,35 @@ test "a unit keeps its side whatever the digits and the signs are" {
   expect rewrite(["R5 CR", "5R CR", "5 CRR", "5 CR"], [ledger], ledger, ["R"], keep_units: true)
       .texts()
     == ["R5 CR", "5R CR", "5 R CR", "5 CR"]
+}
+
+test "a column of several units can be had as text if it shows them" {
+  entries: List<Text> = ["$5.25", "6 €", "8.50%"]
+  units: List<Text> = ["$", "€", "%"]
+  expect rewrite(entries, both, german, units, keep_units: true).texts()
+    == ["$5,25", "6 €", "8,50%"]
+  expect rewrite(entries, both, german, units).texts() fails MixedUnits {
+    first: UnitUse { index: 0, unit: "$" },
+    other: UnitUse { index: 1, unit: "€" },
+  }
+}
+
+test "a unit is written without its padding, and is still reported as listed" {
+  entries: List<Text> = ["CHF\u{a0}-1'234.50", "(5) €", "5€-"]
+  ledger = Notation { ..english, negatives: [parentheses] }
+  report = rewrite(entries, [swiss], ledger, [" CHF ", "€"], keep_units: true)
+  expect report.texts() == ["(CHF 1,234.50)", "(5 €)", "(5€)"]
+  expect report.units == [" CHF ", "€", "€"]
+}
+
+test "each number keeps its own spelling of a unit" {
+  entries: List<Text> = ["Rs.500", "Rs 1,23,456.00"]
+  expect rewrite(entries, [indian, german], english, ["Rs", "Rs."], keep_units: true).texts()
+    == ["Rs.500", "Rs 123,456.00"]
+}
+
+test "with no units listed, keeping them changes no answer" {
+  entries: List<Text> = ["1.234", "", "(5)"]
+  expect rewrite(entries, both, english, keep_units: true)
+    == Report { ..rewrite(entries, both, english), shows_units: true }
 }
