@@ -1,7 +1,7 @@
 # Notes
 
 ## Open questions
-- What if a kept unit, written as the ticket says, changes the number (rule 2)? "Rs-.50" would become "-Rs.50", which is minus fifty if "Rs." is listed, and unreadable if it isn't. On just such numbers we add a space, never beside a digit: "-Rs .50", or "- $5" if "-$" is a unit too. A leading zero would break rule 1.
+- What if a kept unit, written as the ticket says, changes the number or reads as another unit (rules 2 and 12)? "Rs-.50" would become "-Rs.50", which is minus fifty if "Rs." is listed, and unreadable if it isn't. On just such numbers we add a space, never beside a digit: "-Rs .50", or "- $5" if "-$" is a unit too. A leading zero would break rule 1.
 - What if no space helps? In a target that writes "R" after a positive number and reads "DR" as negative, "5D" would become "5DR". We refuse that call and name the unit, so there's no report where there is one without the option (rule 13). The alternative is to try the unit outside the sign.
 
 ## Rules that must always hold

@@ -14,7 +14,7 @@ import ./src/cleaning { is_usable_label, is_usable_unit, keeps_number }
 import ./src/conflict { explain, is_explained, is_requoted, leaves_no_candidate, requote_conflict }
 import ./src/evidence { are_decisive, are_requoted, find_clues, is_ruled_out, requote_clues }
 import ./src/grammar { is_usable }
-import ./src/kept_unit { with_unit }
+import ./src/kept_unit { unit_to_keep, with_unit }
 import ./src/quote { quoted, quoted_at }
 import ./src/reading { convert, is_outcome_of }
 import ./src/term { Term, terms_of }
@@ -169,15 +169,19 @@ pub fn rewrite(
   refuse_flawed_terms(unit_terms, label_terms, candidates + [target])
   batch = cells_of(entries, unit_terms, label_terms, candidates)
   report = rewrite_cells(batch, entries, candidates, target)
-  if keep_units { with_units(report, batch, target) } else { report }
+  if keep_units { with_units(report, batch, unit_terms, target) } else { report }
 }
 
 // Units go back once all else is settled, so that keeping them can change nothing but the texts.
-fn with_units(take report: Report, cells: [Cell], target: Notation) -> Report {
+fn with_units(take report: Report, cells: [Cell], units: [Term], target: Notation) -> Report
+    fails Refusal {
   proved require report.outcomes.size == cells.size and report.survivors.size > 0
 
   for index, cell in cells {
-    report.outcomes[index] = with_unit(report.outcomes[index], cell, report.survivors[0], target)
+    listed = cell.unit else continue
+    kept = unit_to_keep(listed, cell, report.survivors[0])
+    report.outcomes[index] = with_unit(report.outcomes[index], kept, units, target)
+      else fail :flawed_unit(listed, :is_misread)
   }
 
   report.shows_units = true

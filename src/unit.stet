@@ -16,6 +16,7 @@ pub table UnitFlaw | description: Str {
   holds_digit      | "it holds a digit of a candidate or the target"
   is_mark          | "it's a decimal mark or a group mark of a candidate or the target"
   is_sign          | "it's one side of a sign of a candidate or the target"
+  is_misread       | "a number that's written with it would be misread in the target"
 }
 
 // Returns a reason why this unit can't be used with these notations, if there is one.

@@ -2,7 +2,7 @@
 
 import ../digit_detective { Ambiguity, MixedUnits, Reading, Report, UnitUse, rewrite }
 import ../notations {
-  Notation, Sign, arabic, common, english, french, german, indian, parentheses, swiss,
+  Notation, Sign, arabic, common, english, french, german, indian, minus, parentheses, swiss,
 }
 
 const both: List<Notation> = [english, german]
@@ -97,4 +97,61 @@ test "with no units listed, keeping them changes no answer" {
   entries: List<Text> = ["1.234", "", "(5)"]
   expect rewrite(entries, both, english, keep_units: true)
     == Report { ..rewrite(entries, both, english), shows_units: true }
+}
+
+test "half a rupee doesn't become fifty, or unreadable, when its unit meets the decimal mark" {
+  units: List<Text> = each(["Rs"], ["Rs", "Rs."])
+  expect kept(each("Rs-.50", "Rs(.50)", "Rs-,50"), units) == "-Rs .50"
+  expect kept(each("Rs+.50", "Rs\u{200e}.50", "Rs .50"), units) == "Rs .50"
+  expect kept("Rs-.50", units, german) == "-Rs ,50"
+  expect kept("Rs-0.50", units) == "-Rs0.50"
+}
+
+test "any other unit is parted from the decimal mark only if they'd spell a listed unit" {
+  expect kept("S/,50", ["S/", "S/."]) == "S/ .50"
+  expect kept("S/,50", ["S/", "S/."], german) == "S/,50"
+  expect kept("$-,50", ["$"]) == "-$.50"
+  expect kept("kr.-,50", ["kr", "kr."]) == "-kr..50"
+}
+
+test "each reading of an ambiguous entry is spaced as it needs" {
+  dotted = Notation { ..german, name: "dotted", positives: [Sign { before: "+." }] }
+  report = rewrite(["Rs+.50"], [english, dotted], english, ["Rs", "Rs."], keep_units: true)
+  expect report.outcomes
+    is [:ambiguous([Reading { text: "Rs .50", .. }, Reading { text: "Rs50", .. }])]
+}
+
+test "a unit is parted from the sign only if they'd spell a listed unit" {
+  expect kept("$-5", ["$", "-$"]) == "- $5"
+  expect kept("Rs-.5", ["Rs", "-Rs"]) == "- Rs .5"
+
+  bank = Notation { ..swiss, negatives: [Sign { after: "-" }] }
+  expect kept("-5 Fr.", ["Fr.", "Fr.-"], bank) == "5 Fr. -"
+  expect kept("-5 Fr.", ["Fr."], bank) == "5 Fr.-"
+
+  credit = Notation { ..english, positives: [Sign { before: "C" }, Sign {}] }
+  expect kept("$5", ["$", "C$"], credit) == "C $5"
+}
+
+test "a unit may join the sign to spell another that means the same" {
+  expect kept("$-5", ["$"], Notation { ..english, negatives: [minus, Sign { before: "-$" }] })
+    == "-$5"
+}
+
+test "a unit that would spell another sign is refused, in just a batch where it would" {
+  ledger = Notation {
+    ..english,
+    positives: [Sign { after: "R" }],
+    negatives: [Sign { after: "DR" }],
+  }
+
+  expect kept("5D", [" D"], ledger) fails :flawed_unit(" D", :is_misread)
+  expect kept("1.234 D", ["D"], ledger) fails :flawed_unit("D", :is_misread)
+  expect kept("D5", ["D"], ledger) == "D5R"
+  expect kept("-5D", ["D"], ledger) == "5DDR"
+  expect rewrite(["5D"], both, ledger, ["D"]).texts() == ["5R"]
+
+  message = kept("5D", ["D"], ledger) catch refusal { "{refusal}" }
+  expect message
+    == `the unit "D" can't be used: a number that's written with it would be misread in the target`
 }
