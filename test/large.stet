@@ -13,6 +13,7 @@ fn main() {
   name_one_stray_row()
   keep_three_million_digits()
   keep_labels_in_their_rows()
+  write_units_back()
   refuse_entries_full_of_units()
 }
 
@@ -47,6 +48,17 @@ fn keep_labels_in_their_rows() {
   report = rewrite(column_of("1.234,50 €"), common, plain, units: ["€"], labels: ["Betrag", "N/A"])
   if report.survivors != [german] { fail Wrong { what: "the survivors" } }
   if report.texts() != column_of("1234.50") { fail Wrong { what: "the labeled rows" } }
+}
+
+fn write_units_back() {
+  report =
+    rewrite(column_of("1.234,50 €"), common, english, ["€"], ["Betrag", "N/A"], keep_units: true)
+  if report.texts() != column_of("1,234.50 €") { fail Wrong { what: "the rows with their units" } }
+
+  digits = "50".repeat(1_500_000)
+  texts =
+    rewrite(["Rs(,{digits})"], [english, german], english, ["Rs", "Rs."], keep_units: true).texts()
+  if texts != ["-Rs .{digits}"] { fail Wrong { what: "the long number with its unit" } }
 }
 
 fn column_of(number: Str) -> List<Text> {

@@ -144,8 +144,9 @@ type Place = first | before_digits | after_digits | last
 type Content = native(Cell) | stray(Stray) | label(LabelPick)
 data Row { content: Content, unit: UnitPick?, place: Place, has_space: Bool }
 
-// An entry, and what's left of it when it's cleaned by hand.
-data Sample { entry: Text, cleaned: Text, unit: Text? = none }
+// An entry, and what's left of it when it's cleaned by hand. `before` and `after` go around
+// its digits if its unit is kept.
+data Sample { entry: Text, cleaned: Text, unit: Text? = none, before: Text = "", after: Text = "" }
 
 fn sample_of(row: Row, source: Notation, candidates: [Notation]) -> Sample {
   text: Text = match row.content {
@@ -173,7 +174,41 @@ fn sample_of(row: Row, source: Notation, candidates: [Notation]) -> Sample {
   gap = if row.has_space { "\u{a0}\u{200f}" } else { "" }
   entry =
     "{Text.from_chars(chars[..at])}{gap}{units[pick].trim()}{gap}{Text.from_chars(chars[at..])}"
-  Sample { entry, cleaned, unit: units[pick] }
+  sample = Sample { entry, cleaned, unit: units[pick] }
+  if cleaned == "" { return sample }
+
+  (start, end) = digit_span(chars)
+  between = if at <= start { chars[at..start] } else { chars[end..at] }
+  space = if row.has_space or between.has(' ') { " " } else { "" }
+  if at <= start {
+    Sample { ..sample, before: "{units[pick].trim()}{space}" }
+  } else {
+    Sample { ..sample, after: "{space}{units[pick].trim()}" }
+  }
+}
+
+fn digit_span(chars: [Char]) -> (Int, Int) {
+  first = chars.find_where(unicode.is_digit) else panic("it's a number")
+  last = chars.find_last_where(unicode.is_digit) else panic("it's a number")
+  (first, last + 1)
+}
+
+fn kept_text(text: Str, sample: Sample) -> Text {
+  chars = text.char_list()
+  (start, end) = digit_span(chars)
+  digits = Text.from_chars(chars[start..end])
+  text.replace(digits, "{sample.before}{digits}{sample.after}")
+}
+
+fn kept_outcome(outcome: Outcome, sample: Sample) -> Outcome {
+  match outcome {
+    :converted(text) => :converted(kept_text(text, sample))
+    :ambiguous(readings) => :ambiguous(readings.map(reading => Reading {
+      ..reading,
+      text: kept_text(reading.text, sample),
+    }))
+    :blank | :label(_) => outcome
+  }
 }
 
 fn expect_as_if_cleaned(rows: [Row], source: Notation, candidates: [Notation], target: Notation) {
@@ -206,6 +241,12 @@ fn expect_as_if_cleaned(rows: [Row], source: Notation, candidates: [Notation], t
     survivors: cleaned.survivors,
     clues: cleaned.clues.map(clue => Clue { ..clue, text: entries[clue.index] }),
     units: samples.map(sample => sample.unit),
+  }
+
+  expect rewrite(entries, candidates, target, units, labels, keep_units: true) == Report {
+    ..report,
+    outcomes: List.filled_by(rows.size, at => kept_outcome(report.outcomes[at], samples[at])),
+    shows_units: true,
   }
 
   // The clues settle the question by themselves, units and all.

@@ -3,7 +3,7 @@
 
 import ../digit_detective { rewrite }
 import ../notations {
-  Grouping, Notation, Sign, common, english, french, lakhs, myriads, plain, thousands,
+  Grouping, Notation, Sign, common, english, french, lakhs, myriads, parentheses, plain, thousands,
 }
 import ./model { model_cell, model_value }
 
@@ -43,6 +43,22 @@ test "every arrangement of units and labels among signs, marks and spaces" {
       if text.is_blank() { continue }
       expect (text, cell_of(text, units, labels, notation))
         == (text, model_cell(text, units, labels, notation))
+    }
+  }
+}
+
+// These units can join a mark or a sign to spell one another.
+test "every short entry that's written with its unit reads back as the same number and unit" {
+  units: List<Text> = each(["$", "k"], ["$", "k", "k.", "$,", "-$", "k)"])
+  target = each(english, Notation { ..french, negatives: [parentheses] })
+  var texts: List<Text> = [""]
+  for _ in 0..5 {
+    texts = texts.flat_map(text => "1.+- $k".char_list().map(char => "{text}{char}"))
+    for text in texts {
+      expected = cell_of(text, units, [], english) else continue
+      if text.is_blank() { continue }
+      written = rewrite([text], [english], target, units, keep_units: true).texts()[0]
+      expect (text, model_cell(written, units, [], target)) == (text, expected)
     }
   }
 }
