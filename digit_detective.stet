@@ -13,8 +13,9 @@ import ./src/cell { Cell, bare_texts, cells_of, label_flaw }
 import ./src/cleaning { is_usable_label, is_usable_unit, keeps_number }
 import ./src/conflict { explain, is_explained, is_requoted, leaves_no_candidate, requote_conflict }
 import ./src/evidence { are_decisive, are_requoted, find_clues, is_ruled_out, requote_clues }
-import ./src/grammar { is_usable }
-import ./src/kept_unit { unit_to_keep, with_unit }
+import ./src/grammar { chars_of, is_usable }
+import ./src/keeping { is_kept_outcome_of, is_misread, is_plain_outcome_of, is_read_back }
+import ./src/kept_unit { with_unit }
 import ./src/quote { quoted, quoted_at }
 import ./src/reading { convert, is_outcome_of }
 import ./src/term { Term, terms_of }
@@ -86,10 +87,17 @@ pub fn rewrite(
   // `bare` is the batch with its units removed and its labels blanked, as `cells_of` claims.
   spec cells = cells_of(entries, unit_list, label_list, candidates)
   spec bare = if units.is_empty() and labels.is_empty() { entries } else { bare_texts(cells) }
+  spec has_fit = any candidate in candidates { could_be_in(bare, candidate) }
+  spec fitting = candidates.filter(candidate => could_be_in(bare, candidate))
+  spec misread = if keep_units {
+    cells.find_where(parts => is_misread(parts, fitting, unit_list, target))
+  } else {
+    none
+  }
 
   claim never panics
   claim terminates
-  claim succeeds == (are_usable and any candidate in candidates { could_be_in(bare, candidate) })
+  claim succeeds == (are_usable and has_fit and misread is none)
   claim (fails :no_candidates) == candidates.is_empty()
   claim if not are_notations_usable and not candidates.is_empty() {
     fails :flawed_notation(name, _)
@@ -104,7 +112,11 @@ pub fn rewrite(
     fails :flawed_label(listed, _) and listed == labels[at]
   }
 
-  claim if are_usable and fails {
+  claim if are_usable and has_fit and misread is some(at) {
+    fails :flawed_unit(listed, :is_misread) and cells[at].unit == listed
+  }
+
+  claim if are_usable and not has_fit {
     fails :conflict(found) and any of_bare: Conflict {
       is_explained(of_bare, bare, candidates)
         and leaves_no_candidate(of_bare, candidates)
@@ -113,7 +125,7 @@ pub fn rewrite(
   }
 
   claim if succeeds {
-    result.survivors == candidates.filter(candidate => could_be_in(bare, candidate))
+    result.survivors == fitting and result.shows_units == keep_units
   }
 
   claim if succeeds {
@@ -126,6 +138,8 @@ pub fn rewrite(
       result.units[index] == parts.unit
         and if parts.label is some(label) {
           result.outcomes[index] == :label(label)
+        } else if keep_units and parts.unit is not none {
+          is_kept_outcome_of(result.outcomes[index], parts, result.survivors, unit_list, target)
         } else {
           is_outcome_of(result.outcomes[index], bare[index], result.survivors, target)
         }
@@ -135,11 +149,19 @@ pub fn rewrite(
   // Whichever candidate the batch was really written in, no number is changed.
   claim if succeeds {
     every index, entry in bare {
-      if result.outcomes[index] is :converted(text) {
+      if result.outcomes[index] is :converted(text)
+          and (not keep_units or result.units[index] is none) {
         every source in candidates {
           if could_be_in(bare, source) { is_rewriting(entry, source, text, target) }
         }
       }
+    }
+  }
+
+  // Nor is one that's written with its unit, and it reads back with no other.
+  claim if succeeds and keep_units {
+    every index, parts in cells {
+      is_read_back(result.outcomes[index], parts, result.survivors, unit_list, target)
     }
   }
 
@@ -149,10 +171,10 @@ pub fn rewrite(
   }
 
   // The clues are entries of the batch, they rule out all that it does, and each is needed.
-  claim if succeeds {
-    any of_bare: List<Clue> {
-      are_decisive(of_bare, bare, candidates) and are_requoted(result.clues, of_bare, entries)
-    }
+  // Like the survivors and the units, they're fixed by a term that has no `keep_units` in it.
+  claim if succeeds and are_usable {
+    of_bare = find_clues(bare, candidates)
+    are_decisive(of_bare, bare, candidates) and are_requoted(result.clues, of_bare, entries)
   }
 
   if candidates.is_empty() { fail :no_candidates }
@@ -176,12 +198,47 @@ pub fn rewrite(
 fn with_units(take report: Report, cells: [Cell], units: [Term], target: Notation) -> Report
     fails Refusal {
   proved require report.outcomes.size == cells.size and report.survivors.size > 0
+  proved require report.survivors.all(is_usable) and is_usable(target)
+  proved require every cell in cells { cell.unit_start <= chars_of(cell.bare).size }
+
+  spec given = old report
+  spec is_plain = every at, cell in cells {
+    is_plain_outcome_of(given.outcomes[at], cell, given.survivors, target)
+  }
+
+  claim if succeeds {
+    result == Report { ..given, outcomes: result.outcomes, shows_units: true }
+  }
+
+  claim if is_plain {
+    if cells.find_where(cell => is_misread(cell, given.survivors, units, target)) is some(at) {
+      fails :flawed_unit(listed, :is_misread) and cells[at].unit == listed
+    } else {
+      succeeds and every at, cell in cells {
+        is_kept_outcome_of(result.outcomes[at], cell, given.survivors, units, target)
+      }
+    }
+  }
 
   for index, cell in cells {
-    listed = cell.unit else continue
-    kept = unit_to_keep(listed, cell, report.survivors[0])
-    report.outcomes[index] = with_unit(report.outcomes[index], kept, units, target)
-      else fail :flawed_unit(listed, :is_misread)
+    invariant report.outcomes.size == cells.size
+    invariant every at in index..cells.size { report.outcomes[at] == given.outcomes[at] }
+    invariant if is_plain {
+      every at in 0..index {
+        not is_misread(cells[at], given.survivors, units, target)
+          and is_kept_outcome_of(report.outcomes[at], cells[at], given.survivors, units, target)
+      }
+    }
+
+    report.outcomes[index] = with_unit(
+      report.outcomes[index],
+      cell,
+      report.survivors,
+      units,
+      target,
+    ) catch misread {
+      fail :flawed_unit(misread.unit, :is_misread)
+    }
   }
 
   report.shows_units = true
@@ -193,6 +250,18 @@ fn rewrite_cells(cells: [Cell], entries: [Str], candidates: [Notation], target: 
     fails Refusal {
   proved require cells.size == entries.size
   proved require candidates.size > 0 and candidates.all(is_usable) and is_usable(target)
+
+  spec bare = bare_texts(cells)
+
+  claim succeeds == any candidate in candidates { could_be_in(bare, candidate) }
+  claim if succeeds {
+    result.survivors == candidates.filter(candidate => could_be_in(bare, candidate))
+      and result.outcomes.size == cells.size
+      and every index, cell in cells {
+        result.units[index] == cell.unit
+          and is_plain_outcome_of(result.outcomes[index], cell, result.survivors, target)
+      }
+  }
 
   var report = rewrite_bare(bare_texts(cells), candidates, target) catch :conflict(found) {
     fail :conflict(requote_conflict(found, entries))

@@ -27,6 +27,7 @@ pub fn cells_of(
   proved require candidates.all(is_usable)
 
   claim result.size == entries.size
+  claim every cell in result { cell.unit_start <= chars_of(cell.bare).size }
   claim every index, cell in result { is_cell_of(cell, entries[index], units, labels, candidates) }
   claim if units.is_empty() and labels.is_empty() {
     every index, cell in result { is_untouched(cell, entries[index]) }

@@ -1,14 +1,24 @@
 // Writes an entry's unit back beside its rewritten number.
 
 import ./cell { Cell }
+import ./grammar { chars_of, is_usable }
+import ./keeping {
+  Placement, is_kept_outcome_of, is_misread, is_plain_outcome_of, kept_spelling, placement_in,
+  reads_as, spelling_with,
+}
 import ./notation { Notation }
-import ./number { Number, parse }
+import ./number { Number, parse, sign_is_outside_numerals }
 import ./reading { Outcome, Reading, joined }
 import ./term { Term, trim }
 import ./unit { split_unit }
+import ./value { Value, meaning, spelling }
 
 // A unit as it's written, which side of the digits it was on, and whether a space parted them.
-pub data KeptUnit { chars: List<Char>, is_before: Bool, has_space: Bool }
+data KeptUnit { chars: List<Char>, is_before: Bool, has_space: Bool }
+
+spec fn KeptUnit.placement(self) -> Placement {
+  Placement { unit: @chars, is_before: @is_before, has_space: @has_space }
+}
 
 // Where spaces may be added to keep a number from being misread, in the order that they're tried.
 pub table Spacing | before_mark: Bool | beside_sign: Bool {
@@ -18,25 +28,51 @@ pub table Spacing | before_mark: Bool | beside_sign: Bool {
   from_both       | true              | true
 }
 
-// Returns the outcome with the unit in each of its numbers, or none if one of them would be
-// misread however it's spaced.
-pub fn with_unit(outcome: Outcome, unit: KeptUnit, units: [Term], target: Notation) -> Outcome? {
+// A unit, as it was listed, with which a number would be misread however it's spaced.
+pub data Misread { unit: Text }
+
+// Returns the outcome with the cell's unit in each of its numbers.
+pub fn with_unit(
+  outcome: Outcome,
+  cell: Cell,
+  survivors: [Notation],
+  units: [Term],
+  target: Notation,
+) -> Outcome fails Misread {
+  proved require survivors.size > 0 and survivors.all(is_usable) and is_usable(target)
+  proved require cell.unit_start <= chars_of(cell.bare).size
+
+  claim if is_plain_outcome_of(outcome, cell, survivors, target) {
+    fails == is_misread(cell, survivors, units, target)
+      and if succeeds { is_kept_outcome_of(result, cell, survivors, units, target) }
+  }
+
+  claim if fails Misread { unit } { cell.unit == unit }
+
+  listed = cell.unit else return outcome
+  kept = unit_to_keep(listed, cell, survivors[0])
   match outcome {
-    :converted(text) => :converted(try text_with(text, unit, units, target))
+    :converted(text) =>
+      :converted(text_with(text, kept, units, target) else fail Misread { unit: listed })
     :ambiguous(readings) => {
-      var kept = List<Reading>()
+      var written = List<Reading>()
       for reading in readings {
-        kept.push(Reading { ..reading, text: try text_with(reading.text, unit, units, target) })
+        text = text_with(reading.text, kept, units, target) else fail Misread { unit: listed }
+        written.push(Reading { ..reading, text })
       }
 
-      :ambiguous(kept)
+      :ambiguous(written)
     }
     :blank | :label(_) => outcome
   }
 }
 
 // Works out how the unit stood in the cell's entry. `source` is a notation that reads the cell.
-pub fn unit_to_keep(listed: Str, cell: Cell, source: Notation) -> KeptUnit {
+fn unit_to_keep(listed: Str, cell: Cell, source: Notation) -> KeptUnit {
+  proved require is_usable(source) and cell.unit_start <= chars_of(cell.bare).size
+
+  claim result.placement() == placement_in(cell, listed, source)
+
   bare = cell.bare.char_list()
   (lead, trail) = (bare[..cell.unit_start], bare[cell.unit_start..])
   last_digit = lead.find_last_where(char => source.digits.has(char))
@@ -56,6 +92,17 @@ pub fn unit_to_keep(listed: Str, cell: Cell, source: Notation) -> KeptUnit {
 // A unit can join its new neighbors to spell another unit or a sign. "Rs-.50" mustn't become
 // "-Rs.50", which is minus fifty if "Rs." is listed. So each text is read back before it's used.
 fn text_with(text: Str, unit: KeptUnit, units: [Term], target: Notation) -> Text? {
+  proved require is_usable(target)
+
+  claim if meaning(target, chars_of(text)) is some(value)
+      and chars_of(text) == spelling(target, value) {
+    if result is some(kept) {
+      kept_spelling(value, unit.placement(), units, target) == chars_of(kept)
+    } else {
+      kept_spelling(value, unit.placement(), units, target) is none
+    }
+  }
+
   bare = text.char_list()
   number = parse(target, bare)
   for spacing in Spacing.all {
@@ -74,6 +121,12 @@ fn reads_back(
   units: [Term],
   target: Notation,
 ) -> Bool {
+  proved require is_usable(target)
+
+  claim if number is some(wanted) {
+    result == reads_as(text, wanted.value(), unit, units, target)
+  }
+
   if parse(target, text) is some(found) { return found == number }
   split = split_unit(text, units, [target]) else return false
   units[split.unit_at].chars == unit and parse(target, split.rest) == number
@@ -81,6 +134,19 @@ fn reads_back(
 
 // What lies outside a number's numerals is its sign, so a unit next to them is inside the sign.
 fn insert_unit(bare: [Char], unit: KeptUnit, spacing: Spacing, target: Notation) -> List<Char> {
+  claim if is_usable(target)
+      and meaning(target, bare) is some(value)
+      and value.whole.size + value.fraction.size > 0
+      and bare == spelling(target, value) {
+    result == spelling_with(target, value, unit.placement(), spacing)
+  }
+
+  proof if is_usable(target)
+      and meaning(target, bare) is some(value)
+      and value.whole.size + value.fraction.size > 0 {
+    sign_is_outside_numerals(target, value)
+  }
+
   outer = space_if(spacing.beside_sign)
   if unit.is_before {
     start = bare.find_where(char => target.is_numeral(char)) else bare.size

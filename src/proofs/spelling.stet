@@ -21,6 +21,27 @@ pub proof fn spelling_means_its_value(notation: Notation, value: Value) {
   )
 }
 
+pub proof fn sign_is_outside_numerals(notation: Notation, value: Value) {
+  require is_usable(notation), value.whole.size > 0 or value.fraction.size > 0
+
+  spec sign = first_sign(notation, value)
+  spec text = spelling(notation, value)
+
+  claim text.find_where(char => is_numeral(notation, char)) is some(start)
+    and start == chars_of(sign.before).size
+    and (text[start] == notation.decimal_mark) == (value.whole.size == 0)
+  claim text.find_last_where(char => is_numeral(notation, char)) is some(last)
+    and last + 1 == text.size - chars_of(sign.after).size
+
+  whole_reads_back(notation, value.whole)
+  fraction_reads_back(notation, value.fraction)
+  parts_make_unsigned(
+    notation,
+    whole_spelling(notation, value.whole),
+    fraction_spelling(notation, value.fraction),
+  )
+}
+
 proof fn meaning_of_parts(
   notation: Notation,
   before: [Char],
