@@ -18,7 +18,7 @@ fn main() {
 }
 ```
 
-`texts()` fails if any entry is still in doubt, or if the numbers have different [units](#units-and-labels). To take the entries one at a time, match on `outcomes`, as [demo/main.stet](demo/main.stet) does. Build that with `stet build demo/main.stet -o tmp/demo`.
+`texts()` fails if any entry is still in doubt, or if the numbers have different [units](#units-and-labels) that you didn't ask to keep. To take the entries one at a time, match on `outcomes`, as [demo/main.stet](demo/main.stet) does. Build that with `stet build demo/main.stet -o tmp/demo`.
 
 | In a `Report` | What it holds |
 |-|-|
@@ -26,6 +26,7 @@ fn main() {
 | `survivors` | The candidates that no entry contradicts |
 | `clues` | The entries that settled the question. Each has its `index` (from 0), its `text` and the candidates that it `rules_out` |
 | `units` | For each entry, its unit or `none` |
+| `shows_units` | Whether you asked to [keep the units](#keeping-the-units) |
 
 If no notation fits the whole batch, `rewrite` fails with `:conflict(conflict)`, which prints as, for example, `no candidate reads "N/A" (index 3)`.
 
@@ -101,8 +102,32 @@ Both match exactly, case included, apart from the spaces and direction marks aro
 
 - **A number may carry one unit,** before or after its digits, and inside or outside its sign, as in `-$5`, `$-5`, `(5 €)` and `(5) €`. It's never scaled, so `8.50%` gives `8.50`.
 - **A label keeps its row,** and `texts()` puts the label there. It may have one unit before or after it, so `$ -` is the label `-` with the unit `$`. It never becomes zero.
-- **`texts()` fails with `MixedUnits`** if the numbers have two different units, unless it has an `Ambiguity` to report. `first` and `other` give the `index` and `unit` of the first number that has one, and of the first with another. Two spellings count as two units, so read such a column from `outcomes` and `units`.
+- **`texts()` fails with `MixedUnits`** if the numbers have two different units, unless it has an `Ambiguity` to report. `first` and `other` give the `index` and `unit` of the first number that has one, and of the first with another. Two spellings count as two units, so keep the units of such a column, or read it from `outcomes` and `units`.
 - **`rewrite` fails with `:flawed_unit(unit, flaw)`** for the first unit that's blank, or that holds a digit or is itself a mark or one side of a sign, in any candidate or the target. Otherwise it fails with **`:flawed_label(label, flaw)`** for the first label that's blank, or that one of those notations reads as a number, with or without a unit.
+
+## Keeping the units
+With `keep_units: true`, each converted text and each reading has its entry's unit. `texts()` then accepts different units, since the text shows them.
+
+```stet
+import local/digit_detective { rewrite }
+import local/digit_detective/notations { english, german }
+
+fn main() {
+  report = rewrite(
+    ["Preis", "1.234,50 €", "$-7,00", "12"],
+    candidates: [english, german],
+    target: english,
+    units: ["€", "$"],
+    labels: ["Preis"],
+    keep_units: true,
+  )
+  Console.print(report.texts().join(" | "))  // Preis | 1,234.50 € | -$7.00 | 12
+}
+```
+
+The unit stays on its side of the digits, and goes inside the target's sign. It's spelled as listed, without the spaces and direction marks around it. Any spaces between it and the digits become one ordinary space. A label is still given alone, so `$ -` gives `-`.
+
+**A unit is never left to change its number.** Each text is read back in the target, with your units. If it would be unreadable, or be another number or have another unit, a space parts the unit from the decimal mark or the sign. So `Rs-.50` gives `-Rs .50`, since `-Rs.50` could be minus fifty. If no space helps, as when the unit `D` and a custom sign `R` spell the negative sign `DR`, `rewrite` fails with `:flawed_unit(unit, :is_misread)`.
 
 ## What's proved
 These hold for every batch, unit, label and notation, including your own. The claims are on `rewrite` and `texts`, in [digit_detective.stet](digit_detective.stet), and on `cells_of`, in [src/cell.stet](src/cell.stet).
@@ -114,19 +139,22 @@ These hold for every batch, unit, label and notation, including your own. The cl
 - **The survivors** are exactly the candidates in which every entry is blank or a number. A number is a whole part and a fraction, with at least one digit, inside one of the notation's signs. Its whole part has all of the pattern's group marks, or none where they aren't required. `0,123` and `0.123` aren't grouped numbers, and `5.-` isn't a signed one.
 - **The sign** is negative exactly when the entry has one of the notation's negative signs.
 - **No number is changed.** A converted text, in the target notation, has the sign and the digits that the entry has in every surviving notation, on the same sides of the decimal mark. That includes leading and trailing zeros. It's written in the target's pattern, with its first sign and group mark.
+- **A kept unit** is the entry's own, written once, on its side of the digits and inside the sign. It has the entry's space, and another only if it would be misread without. That the text reads back, as the same number and with no other unit, is checked on every call. Blanks, labels and numbers without a unit come back as they do otherwise.
+- **Keeping the units** doesn't change a report's survivors, clues or units.
 - **Nothing is guessed.** An entry that isn't blank or a label is converted exactly when the survivors agree on it. Otherwise it has each survivor's reading, in order and under that survivor's name, and they aren't all the same.
-- **`texts()` fails** exactly when there's such an entry, or else two numbers have different units, and it names the first. Otherwise each row holds its own number or label.
+- **`texts()` fails** exactly when there's such an entry, or else two numbers have different units that aren't kept, and it names the first. Otherwise each row holds its own number or label.
 - **The clues** are entries of the batch, in its order. Their texts rule out every other candidate, none of them can be spared, and each lists exactly the candidates that it contradicts.
-- **A batch is refused** exactly when there's no candidate, a notation, a unit or a label is unusable, or no candidate fits. The refusal says which, in that order, and names an unusable notation, or the first unusable unit or label.
+- **A batch is refused** exactly when there's no candidate, a notation, a unit or a label is unusable, no candidate fits, or a kept unit would be misread however it's spaced. The refusal says which, in that order, and names an unusable notation, or the first such unit or label.
 - **A conflict** names entries that together rule out every candidate. It lists every unreadable entry and every outlier, and no others. `closest` is the first of the candidates that the fewest entries contradict. `clashing` is filled exactly when the readable entries leave no candidate, and none of its entries can be spared.
 
-The proofs stop at three definitions, which are written apart from the reader and the writer. [src/grammar.stet](src/grammar.stet) says which texts are numbers and which notations are usable, [src/cleaning.stet](src/cleaning.stet) says where a unit fits, what a label matches and which of them are usable, and [src/value.stet](src/value.stet) says what a text means and how a number is spelled. No proof says that people write that way, or that your batch is in one of your candidates.
+The proofs stop at four definitions, which are written apart from the reader and the writer. [src/grammar.stet](src/grammar.stet) says which texts are numbers and which notations are usable, [src/cleaning.stet](src/cleaning.stet) says where a unit fits, what a label matches and which of them are usable, [src/value.stet](src/value.stet) says what a text means and how a number is spelled, and [src/keeping.stet](src/keeping.stet) says how it's spelled with its unit. No proof says that people write that way, or that your batch is in one of your candidates.
 
 ## What's only tested
-- That those definitions are the intended ones. The package is compared with a separate, plain reader on every short text from a small alphabet, on every placing of group marks in up to 14 characters, on slips of one character in long numbers, and on generated batches. Those with units and labels are compared with the same batches cleaned by hand.
+- That those definitions are the intended ones. The package is compared with a separate, plain reader on every short text from a small alphabet, on every placing of group marks in up to 14 characters, on slips of one character in long numbers, and on generated batches. Those with units and labels are compared with the same batches cleaned by hand, and kept units with ones put back by hand.
 - The ready-made notations: their digits, marks, patterns and signs, and which are in `common`. Most are also checked against text that ICU wrote. `DigitSet.from_text`, which makes their digit sets, is only tested too.
 - Which characters are ignored around the digits, and so which entries are blank, and which count as the dash in `5.-`. The proofs share those two lists with the code, and tests check them on all of Unicode.
 - Which characters count as a letter at the end of a unit. The proofs share Unicode's tables with the code.
+- That ordinary units are never refused as misread, and which added space is tried first. The proofs share that list with the code.
 - Which label and unit are reported where an entry matches several, and that spaces around a usable label don't make it a number.
 - Which flaw is reported for an unusable notation, unit or label, and the wording of messages.
-- Size and speed. A million rows, with or without units, or a number with three million digits, take seconds. Weighing 600 candidates together takes about as long as trying each by itself.
+- Size and speed. A million rows, with or without units, kept or not, or a number with three million digits, take seconds. Weighing 600 candidates together takes about as long as trying each by itself.

@@ -27,4 +27,5 @@ settled by 12,50'
 try_example 2 '(12,345.60)'
 try_example 3 'Amount | 1234.50 | - | -12.00 | 7000
 $'
+try_example 4 'Preis | 1,234.50 € | -$7.00 | 12'
 echo "The examples are proved, and print what the README says."
