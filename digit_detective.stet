@@ -221,8 +221,6 @@ fn with_units(take report: Report, cells: [Cell], units: [Term], target: Notatio
   }
 
   for index, cell in cells {
-    invariant report.outcomes.size == cells.size
-    invariant every at in index..cells.size { report.outcomes[at] == given.outcomes[at] }
     invariant if is_plain {
       every at in 0..index {
         not is_misread(cells[at], given.survivors, units, target)
