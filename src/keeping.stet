@@ -154,7 +154,7 @@ pub spec fn is_kept_outcome_of(
   }
 }
 
-// Wherever a converted number's unit is written, the text must read as that number and unit.
+// Wherever its unit is written, a converted number must read as itself, and with no other unit.
 pub spec fn is_read_back(
   outcome: Outcome,
   cell: Cell,
