@@ -133,18 +133,18 @@ The unit stays on its side of the digits, and goes inside the target's sign. It'
 These hold for every batch, unit, label and notation, including your own. The claims are on `rewrite` and `texts`, in [digit_detective.stet](digit_detective.stet), and on `cells_of`, in [src/cell.stet](src/cell.stet).
 
 - **Every call ends, and none panics.** Running out of memory isn't covered.
-- **Units and labels are never evidence.** All that's said below of survivors, numbers, clues and conflicts holds of the batch with its units removed and its labels blanked. Clues and conflicts quote the entries as they were passed in.
-- **A number's unit** is the longest that fits, and just that is taken out of it. No digit goes with it. An entry that a candidate reads as it stands has no unit.
-- **An entry comes back as a label** exactly when it's a listed label, alone or with one unit, and no candidate reads it as a number, with or without a unit. It consists of the label and the unit that are reported.
+- **Units and labels are never evidence.** The rules below for survivors, numbers, clues and conflicts apply to the batch with its units removed and its labels blanked. Clues and conflicts still quote the entries as they were passed in.
+- **A number's unit** is the longest listed one that fits beside it. Only the unit is taken out, and never a digit. An entry that a candidate reads as it stands has no unit.
+- **An entry comes back as a label** exactly when it's a listed label, alone or with one unit, and no candidate reads it as a number, with or without a unit. The label and the unit that are reported make up the whole entry.
 - **The survivors** are exactly the candidates in which every entry is blank or a number. A number is a whole part and a fraction, with at least one digit, inside one of the notation's signs. Its whole part has all of the pattern's group marks, or none where they aren't required. `0,123` and `0.123` aren't grouped numbers, and `5.-` isn't a signed one.
 - **The sign** is negative exactly when the entry has one of the notation's negative signs.
-- **No number is changed.** A converted text, in the target notation, has the sign and the digits that the entry has in every surviving notation, on the same sides of the decimal mark. That includes leading and trailing zeros. It's written in the target's pattern, with its first sign and group mark.
-- **A kept unit** is the entry's own, written once, on its side of the digits and inside the sign. It has the entry's space, and another only if it would be misread without. That the text reads back, as the same number and with no other unit, is checked on every call. Blanks, labels and numbers without a unit come back as they do otherwise.
-- **Keeping the units** doesn't change a report's survivors, clues or units.
+- **No number is changed.** A converted text, in the target notation, has the sign and the digits that the entry has in every surviving notation, on the same sides of the decimal mark. That includes leading and trailing zeros. It's written with the target's grouping, first sign and first group mark, except that a number that begins with a zero isn't grouped.
+- **A kept unit** is the entry's own, written once, on its side of the digits and inside the sign. If the entry had spaces between its unit and its digits, one is written there. That no needless space is added is only tested. Every call checks that the text reads back as the same number, with no other unit.
+- **Keeping the units** doesn't change a report's survivors, clues or units. Nor does it change a blank, a label or a number without a unit.
 - **Nothing is guessed.** An entry that isn't blank or a label is converted exactly when the survivors agree on it. Otherwise it has each survivor's reading, in order and under that survivor's name, and they aren't all the same.
-- **`texts()` fails** exactly when there's such an entry, or else two numbers have different units that aren't kept, and it names the first. Otherwise each row holds its own number or label.
+- **`texts()` fails** exactly when an entry is ambiguous, or two numbers have different units that aren't kept. It names the first ambiguous entry, or else the first two units that differ. When it succeeds, each row holds its own number or label, and a blank row is empty.
 - **The clues** are entries of the batch, in its order. Their texts rule out every other candidate, none of them can be spared, and each lists exactly the candidates that it contradicts.
-- **A batch is refused** exactly when there's no candidate, a notation, a unit or a label is unusable, no candidate fits, or a kept unit would be misread however it's spaced. The refusal says which, in that order, and names an unusable notation, or the first such unit or label.
+- **A batch is refused** exactly when one of these holds: there's no candidate; a notation, a unit or a label is unusable; no candidate fits; or a kept unit is misread with each spacing that's tried. The refusal gives the first reason that applies. It names an unusable notation, or the first unit or label that's at fault.
 - **A conflict** names entries that together rule out every candidate. It lists every unreadable entry and every outlier, and no others. `closest` is the first of the candidates that the fewest entries contradict. `clashing` is filled exactly when the readable entries leave no candidate, and none of its entries can be spared.
 
 The proofs stop at four definitions, which are written apart from the reader and the writer. [src/grammar.stet](src/grammar.stet) says which texts are numbers and which notations are usable, [src/cleaning.stet](src/cleaning.stet) says where a unit fits, what a label matches and which of them are usable, [src/value.stet](src/value.stet) says what a text means and how a number is spelled, and [src/keeping.stet](src/keeping.stet) says how it's spelled with its unit. No proof says that people write that way, or that your batch is in one of your candidates.
@@ -154,7 +154,7 @@ The proofs stop at four definitions, which are written apart from the reader and
 - The ready-made notations: their digits, marks, patterns and signs, and which are in `common`. Most are also checked against text that ICU wrote. `DigitSet.from_text`, which makes their digit sets, is only tested too.
 - Which characters are ignored around the digits, and so which entries are blank, and which count as the dash in `5.-`. The proofs share those two lists with the code, and tests check them on all of Unicode.
 - Which characters count as a letter at the end of a unit. The proofs share Unicode's tables with the code.
-- That ordinary units are never refused as misread, and which added space is tried first. The proofs share that list with the code.
+- That a kept unit gets an extra space only where it would otherwise be misread, and that ordinary units are never refused as misread. The proofs take the list of spacings to try from the code, so they'd miss a mistake in it.
 - Which label and unit are reported where an entry matches several, and that spaces around a usable label don't make it a number.
 - Which flaw is reported for an unusable notation, unit or label, and the wording of messages.
 - Size and speed. A million rows, with or without units, kept or not, or a number with three million digits, take seconds. Weighing 600 candidates together takes about as long as trying each by itself.
