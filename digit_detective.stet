@@ -10,7 +10,7 @@ must be proved
 
 import ./notations { Flaw, Notation }
 import ./src/cell { Cell, bare_texts, cells_of, label_flaw }
-import ./src/cleaning { is_usable_label, is_usable_unit, keeps_number }
+import ./src/cleaning { is_usable_label, is_usable_unit, keeps_minus, keeps_number }
 import ./src/conflict { explain, is_explained, is_requoted, leaves_no_candidate, requote_conflict }
 import ./src/evidence { are_decisive, are_requoted, find_clues, is_ruled_out, requote_clues }
 import ./src/grammar { chars_of, is_usable }
@@ -168,6 +168,11 @@ pub fn rewrite(
   // Whatever is listed, no number is skipped as a label, and no digit is taken out with a unit.
   claim if succeeds {
     every index, parts in cells { keeps_number(parts, entries[index], candidates) }
+  }
+
+  // Nor does a unit begin or end with a dash that stood before the digits.
+  claim if succeeds {
+    every parts in cells { keeps_minus(parts, candidates) }
   }
 
   // The clues are entries of the batch, they rule out all that it does, and each is needed.

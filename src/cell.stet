@@ -5,7 +5,8 @@ part proofs/cell
 
 import ./cleaning {
   first_fit, hold_no_digit, is_amount, is_cell_of, is_cell_of_amount, is_cell_of_label, is_label,
-  is_number_in_any, is_pair, is_untouched, is_usable_label, keeps_number, rest_without, trimmed,
+  is_number_in_any, is_pair, is_untouched, is_usable_label, keeps_minus, keeps_number, rest_without,
+  trimmed,
 }
 import ./grammar { chars_of, is_digit, is_usable }
 import ./notation { Notation }
@@ -29,6 +30,7 @@ pub fn cells_of(
   claim result.size == entries.size
   claim every cell in result { cell.unit_start <= chars_of(cell.bare).size }
   claim every index, cell in result { is_cell_of(cell, entries[index], units, labels, candidates) }
+  claim every cell in result { keeps_minus(cell, candidates) }
   claim if units.is_empty() and labels.is_empty() {
     every index, cell in result { is_untouched(cell, entries[index]) }
   }
@@ -52,6 +54,7 @@ fn cell_of(entry: Str, units: [Term], labels: [Term], candidates: [Notation]) ->
   proved require candidates.all(is_usable)
 
   claim is_cell_of(result, entry, units, labels, candidates)
+  claim keeps_minus(result, candidates)
   claim if hold_no_digit(units, candidates) { keeps_number(result, entry, candidates) } by {
     cell_keeps_number(result, entry, units, labels, candidates)
   }
@@ -65,6 +68,7 @@ fn as_number(entry: Str, units: [Term], candidates: [Notation]) -> Cell? {
 
   claim (result is not none) == is_amount(chars_of(entry), units, candidates)
   claim if result is some(cell) { is_cell_of_amount(cell, entry, units, candidates) }
+  claim if result is some(cell) { keeps_minus(cell, candidates) }
 
   text = entry.char_list()
 

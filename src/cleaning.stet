@@ -1,14 +1,14 @@
 // Which entries have a unit or are a label, and what's left of them. The claims hold the code to
 // this.
 //
-// It mustn't call the code that it judges. The exceptions are `is_padding`, `is_combining` and
-// `unicode.is_letter`, which are lists of characters.
+// It mustn't call the code that it judges. The exceptions are `is_padding`, `is_dash`,
+// `is_combining` and `unicode.is_letter`, which are lists of characters.
 
 import unicode
 import ./cell { Cell }
 import ./grammar { chars_of, has_no_numeral, has_sign, is_digit, is_number, is_numeral, visible }
 import ./notation { Notation }
-import ./sign { is_padding }
+import ./sign { is_dash, is_padding }
 import ./term { Term }
 import ./unit { is_combining }
 
@@ -42,6 +42,24 @@ pub spec fn keeps_number(cell: Cell, entry: Str, candidates: [Notation]) -> Bool
       not is_number(candidate, chars_of(entry))
     }
   }
+}
+
+// A dash before the digits may be a minus, so it's never the first or last character of a unit.
+pub spec fn keeps_minus(cell: Cell, candidates: [Notation]) -> Bool {
+  opaque
+
+  listed = cell.unit else return true
+  (unit, bare) = (trimmed(chars_of(listed)), chars_of(cell.bare))
+  is_before_a_digit = any candidate in candidates {
+    is_number(candidate, bare)
+      and any at, char in bare { at >= cell.unit_start and is_digit(candidate, char) }
+  }
+
+  not (is_before_a_digit and has_outer_dash(unit))
+}
+
+pub spec fn has_outer_dash(unit: [Char]) -> Bool {
+  unit.size > 0 and (is_dash(unit[0]) or is_dash(unit[unit.size - 1]))
 }
 
 pub spec fn is_untouched(cell: Cell, entry: Str) -> Bool {
