@@ -1,8 +1,7 @@
 # Notes
 
 ## Open questions
-- What if a kept unit, written as the ticket says, changes the number or reads as another unit (rules 2 and 12)? "Rs-.50" would become "-Rs.50", which is minus fifty if "Rs." is listed, and unreadable if it isn't. On just such numbers we add a space, never beside a digit: "-Rs .50", or "- $5" if "-$" is a unit too. A leading zero would break rule 1.
-- What if no space helps? In a target that writes "R" after a positive number and reads "DR" as negative, "5D" would become "5DR". We refuse that call and name the unit, so there's no report where there is one without the option (rule 13). The alternative is to try the unit outside the sign.
+None.
 
 ## Rules that must always hold
 1. No digit of mine is lost, added, changed or moved across the decimal mark, however long the number is. Trailing zeros count.
@@ -17,7 +16,8 @@
 10. Each entry is reported with exactly the unit that it had.
 11. No number is skipped as a label, and no label comes back as a number.
 12. If units are kept, a number is written with the one unit that it had, and a number that had none gains none.
-13. A report's survivors, clues and units are the same whether or not units are kept.
+13. If a call that keeps units gives a report, its survivors, clues and units are the same as without keeping them.
+14. A dash before my digits is never taken as the first or last character of a number's unit.
 
 ## Other rules
 - Apart from "0,123" and "0.123", a padded number may be grouped, as in "0,123.50", "0 123" and "001,234".
@@ -40,5 +40,6 @@
 - An entry that is a label by itself has no unit, even if it's also another label with one.
 - An entry that a candidate reads as it stands has no unit. So the unit "R" never comes out of a custom sign "CR", and with a custom sign "-$", "-$5" has no unit.
 - Where a label and a unit together spell a number, it's a number, as "5 km" is with the units "m" and "km" and the label "5 k".
+- The space that keeps a kept unit from being misread is never added beside a digit.
 - For a kept unit, a space counts anywhere between it and the digits, even in the sign, so "$- 5" becomes "-$ 5". A tab or a line break is a space, and a direction mark isn't.
 - If one survivor's digit is part of another's sign, the first survivor says which side of the digits a unit is on.

@@ -100,6 +100,8 @@ Both match exactly, case included, apart from the spaces and direction marks aro
 
 **List every spelling of a unit,** such as both `Rs` and `Rs.`. The longest that fits is taken. A decimal mark may not directly follow a unit that ends in a letter, so with only `Rs` listed, `Rs.500` is unreadable. Other units have no such protection, since `$.50` has to be read. With `S/` listed and not `S/.`, the entry `S/.500` becomes `.500`.
 
+**A unit that begins or ends with a dash fits only after the digits,** since a dash before them may be a minus. With `Fr.` and `Fr.-` listed, `5 Fr.-` is five and `Fr.-5` is minus five. With only `Fr.-` listed, `Fr.-5` is unreadable. Any hyphen, dash or minus sign that counts in `5.-` counts here.
+
 - **A number may carry one unit,** before or after its digits, and inside or outside its sign, as in `-$5`, `$-5`, `(5 €)` and `(5) €`. It's never scaled, so `8.50%` gives `8.50`.
 - **A label keeps its row,** and `texts()` puts the label there. It may have one unit before or after it, so `$ -` is the label `-` with the unit `$`. It never becomes zero.
 - **`texts()` fails with `MixedUnits`** if the numbers have two different units, unless it has an `Ambiguity` to report. `first` and `other` give the `index` and `unit` of the first number that has one, and of the first with another. Two spellings count as two units, so keep the units of such a column, or read it from `outcomes` and `units`.

@@ -4,15 +4,15 @@
 part proofs/cell
 
 import ./cleaning {
-  first_fit, hold_no_digit, is_amount, is_cell_of, is_cell_of_amount, is_cell_of_label, is_label,
-  is_number_in_any, is_pair, is_untouched, is_usable_label, keeps_minus, keeps_number, rest_without,
-  trimmed,
+  first_fit, fits_at, has_outer_dash, is_placed_well, hold_no_digit, is_amount, is_cell_of,
+  is_cell_of_amount, is_cell_of_label, is_label, is_number_in_any, is_pair, is_untouched,
+  is_usable_label, keeps_minus, keeps_number, rest_without, trimmed,
 }
-import ./grammar { chars_of, is_digit, is_usable }
+import ./grammar { chars_of, has_no_numeral, is_digit, is_number, is_usable }
 import ./notation { Notation }
-import ./number { parse }
+import ./number { number_is_signed, parse }
 import ./reading { joined }
-import ./term { Term, trim }
+import ./term { Term, are_as_listed, trim }
 import ./unit { split_unit }
 
 // `bare` is all that the notations get to see: a number without its unit, nothing for a label, and
@@ -30,7 +30,10 @@ pub fn cells_of(
   claim result.size == entries.size
   claim every cell in result { cell.unit_start <= chars_of(cell.bare).size }
   claim every index, cell in result { is_cell_of(cell, entries[index], units, labels, candidates) }
-  claim every cell in result { keeps_minus(cell, candidates) }
+  claim if are_as_listed(units) {
+    every cell in result { keeps_minus(cell, candidates) }
+  }
+
   claim if units.is_empty() and labels.is_empty() {
     every index, cell in result { is_untouched(cell, entries[index]) }
   }
@@ -54,7 +57,7 @@ fn cell_of(entry: Str, units: [Term], labels: [Term], candidates: [Notation]) ->
   proved require candidates.all(is_usable)
 
   claim is_cell_of(result, entry, units, labels, candidates)
-  claim keeps_minus(result, candidates)
+  claim if are_as_listed(units) { keeps_minus(result, candidates) }
   claim if hold_no_digit(units, candidates) { keeps_number(result, entry, candidates) } by {
     cell_keeps_number(result, entry, units, labels, candidates)
   }
@@ -68,7 +71,7 @@ fn as_number(entry: Str, units: [Term], candidates: [Notation]) -> Cell? {
 
   claim (result is not none) == is_amount(chars_of(entry), units, candidates)
   claim if result is some(cell) { is_cell_of_amount(cell, entry, units, candidates) }
-  claim if result is some(cell) { keeps_minus(cell, candidates) }
+  claim if are_as_listed(units) and result is some(cell) { keeps_minus(cell, candidates) }
 
   text = entry.char_list()
 
@@ -77,6 +80,7 @@ fn as_number(entry: Str, units: [Term], candidates: [Notation]) -> Cell? {
 
   split = try split_unit(text, units, candidates)
   if not is_read(split.rest, candidates) { return none }
+  proof dash_fits_after_digits(text, split.start, units[split.unit_at].chars, candidates)
   Cell { bare: joined(split.rest), unit: units[split.unit_at].listed, unit_start: split.start }
 }
 

@@ -161,15 +161,16 @@ pub spec fn is_placed_well(notation: Notation, lead: [Char], unit: [Char], trail
   opaque
 
   (before, after) = (visible(lead), visible(trail))
-  is_outside_sign = before.size == 0 or after.size == 0
-  is_just_before =
-    has_no_numeral(notation, lead) and after.size > 0 and is_numeral(notation, after[0])
-  is_just_after = has_no_numeral(notation, trail)
-    and before.size > 0
-    and is_numeral(notation, before[before.size - 1])
+  is_before_digits = before.size == 0
+    or (has_no_numeral(notation, lead) and after.size > 0 and is_numeral(notation, after[0]))
+  is_after_digits = after.size == 0
+    or (has_no_numeral(notation, trail)
+      and before.size > 0
+      and is_numeral(notation, before[before.size - 1]))
   is_like_an_abbreviation = trail.first() == notation.decimal_mark and has_last_letter(unit)
 
-  (is_outside_sign or is_just_before or is_just_after) and not is_like_an_abbreviation
+  ((is_before_digits and not has_outer_dash(unit)) or is_after_digits)
+    and not is_like_an_abbreviation
 }
 
 pub spec fn has_last_letter(unit: [Char]) -> Bool {

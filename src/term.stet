@@ -7,6 +7,10 @@ import ./sign { is_padding }
 // `listed` is what reports give, and `chars` is what an entry has to match.
 pub data Term { listed: Text, chars: List<Char> }
 
+pub spec fn are_as_listed(terms: [Term]) -> Bool {
+  every term in terms { term.chars == trimmed(chars_of(term.listed)) }
+}
+
 pub fn terms_of(list: [Str]) -> List<Term> {
   claim result.size == list.size and every at, term in result {
     term.listed == list[at] and term.chars == trimmed(chars_of(list[at]))

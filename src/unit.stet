@@ -8,7 +8,7 @@ import ./cleaning {
 import ./grammar { is_usable }
 import ./notation { Notation }
 import ./number { is_signed }
-import ./sign { is_padding }
+import ./sign { is_dash, is_padding }
 import ./term { Term }
 
 pub table UnitFlaw | description: Str {
@@ -96,21 +96,40 @@ fn fits(lead: [Char], unit: [Char], trail: [Char], candidates: [Notation]) -> Bo
     )
 }
 
-// A unit stands at either end of its entry, or next to the first or the last numeral. Each search
-// goes outward from the unit, which keeps an entry that's full of units from taking quadratic time.
 fn is_in_place(notation: Notation, lead: [Char], unit: [Char], trail: [Char]) -> Bool {
   claim result == is_placed_well(notation, lead, unit, trail)
 
   // The period in "Rs.500" more likely belongs to a spelling of the unit that wasn't listed.
   if trail.first() == notation.decimal_mark and ends_in_letter(unit) { return false }
 
-  previous = lead.last_where(char => not is_padding(char)) else return true
-  next = trail.first_where(char => not is_padding(char)) else return true
-  if notation.is_numeral(next) {
-    lead.find_last_where(char => notation.is_numeral(char)) is none
-  } else {
-    notation.is_numeral(previous) and trail.find_where(char => notation.is_numeral(char)) is none
+  side = side_of_digits(notation, lead, trail) else return false
+  match side {
+    // The dash in "Fr.-5" or "-$5" is a minus.
+    :before => not begins_or_ends_with_dash(unit)
+    :after => true
   }
+}
+
+type Side = before | after
+
+// A unit stands at either end of its entry, or next to the first or the last numeral. Each search
+// goes outward from the unit, which keeps an entry that's full of units from taking quadratic time.
+fn side_of_digits(notation: Notation, lead: [Char], trail: [Char]) -> Side? {
+  next = trail.first_where(char => not is_padding(char)) else return :after
+  previous = lead.last_where(char => not is_padding(char)) else return :before
+  if notation.is_numeral(next) and lead.find_last_where(char => notation.is_numeral(char)) is none {
+    return :before
+  }
+
+  if notation.is_numeral(previous) and trail.find_where(char => notation.is_numeral(char)) is none {
+    return :after
+  }
+
+  none
+}
+
+fn begins_or_ends_with_dash(unit: [Char]) -> Bool {
+  (unit.first() is some(first) and is_dash(first)) or (unit.last() is some(last) and is_dash(last))
 }
 
 // An accent or a vowel sign belongs to the letter before it, as in "रु".

@@ -33,7 +33,7 @@ fn cell_of(entry: Str, units: [Str], labels: [Str], notation: Notation) -> (Text
 }
 
 test "every arrangement of units and labels among signs, marks and spaces" {
-  units: List<Text> = ["$", "k", "k.", "k$"]
+  units: List<Text> = ["$", "k", "k.", "k$", "-$", "k-"]
   labels: List<Text> = ["-", "1.1.1"]
   (notation, alphabet) = each((english, "1.- $k"), (english, "1()k."), (french, "1, $k"))
   var texts: List<Text> = [""]

@@ -121,9 +121,9 @@ test "each reading of an ambiguous entry is spaced as it needs" {
     is [:ambiguous([Reading { text: "Rs .50", .. }, Reading { text: "Rs50", .. }])]
 }
 
-test "a unit is parted from the sign only if they'd spell a listed unit" {
-  expect kept("$-5", ["$", "-$"]) == "- $5"
-  expect kept("Rs-.5", ["Rs", "-Rs"]) == "- Rs .5"
+test "a unit is parted from the sign only if they'd be misread together" {
+  expect kept("$-5", ["$", "-$", "/-"]) == "-$5"
+  expect kept("Rs-.5", ["Rs", "-Rs"]) == "-Rs .5"
 
   bank = Notation { ..swiss, negatives: [Sign { after: "-" }] }
   expect kept("-5 Fr.", ["Fr.", "Fr.-"], bank) == "5 Fr. -"
@@ -131,6 +131,7 @@ test "a unit is parted from the sign only if they'd spell a listed unit" {
 
   credit = Notation { ..english, positives: [Sign { before: "C" }, Sign {}] }
   expect kept("$5", ["$", "C$"], credit) == "C $5"
+  expect kept("Rs+.5", ["Rs", "CRs"], credit) == "C Rs .5"
 }
 
 test "a unit may join the sign to spell another that means the same" {

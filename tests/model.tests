@@ -82,6 +82,7 @@ fn value_with_unit(text: Str, unit: Str, notation: Notation) -> Text? {
   for sign in notation.positives + notation.negatives {
     (before, after) = (sign.before.trim(), sign.after.trim())
     for (left, right) in [(unit, ""[..]), (""[..], unit)] {
+      if left.starts_with("-") or left.ends_with("-") { continue }
       for layers in [[(left, right), (before, after)], [(before, after), (left, right)]] {
         body = peeled(text, layers) else continue
         if model_value("{before}{body}{after}", notation) is some(value) { return value }

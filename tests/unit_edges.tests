@@ -33,3 +33,20 @@ test "a unit that begins with a dash doesn't turn a debt into a credit" {
   expect amounts(["-$7.50", "$5", "500/-"], both, ["$", "-$", "/-"])
     == [("-7.50", "$"), ("5", "$"), ("500", "/-")]
 }
+
+const dashes = "-\u{2010}\u{2011}\u{2012}\u{2013}\u{2014}\u{2015}\u{2212}\u{fe58}\u{fe63}\u{ff0d}"
+
+test "a unit with any dash at either end fits only after the digits" {
+  dash = each(dashes.char_list())
+  unit = each("{dash}kr", "kr{dash}")
+  listed: List<Text> = [each(unit, " {unit}\u{200e}")]
+  expect unreadable_at(["{unit}5", "{unit} .5", "({unit}5)", "{unit}(5)"], both, listed)
+    == [0, 1, 2, 3]
+  expect rewrite(["5{unit}", "(5 {unit})", "(5){unit}"], both, english, listed).texts()
+    == ["5", "-5", "-5"]
+}
+
+test "a dash inside a unit, or beside a label, is no minus" {
+  expect amounts(["t-km 5"], both, ["t-km"]) == [("5", "t-km")]
+  expect rewrite(["Fr.- N/A"], both, english, ["Fr.-"], ["N/A"]).units == ["Fr.-"]
+}

@@ -1,4 +1,4 @@
-// Shows that taking out a unit takes out no digit.
+// Shows that taking out a unit takes out no digit, and no minus from before the digits.
 
 part of cell
 
@@ -34,5 +34,21 @@ proof fn rest_keeps_digits(notation: Notation, text: [Char], unit: [Char], candi
 
   if first_fit(text, unit, candidates) is some(start) {
     prove notation.digits.digits_of(unit).size == 0
+  }
+}
+
+proof fn dash_fits_after_digits(text: [Char], start: Int, unit: [Char], candidates: [Notation]) {
+  require fits_at(text, start, unit, candidates), candidates.all(is_usable)
+
+  spec lead = text[..start]
+  spec trail = text[start + unit.size..]
+
+  claim every candidate in candidates {
+    if has_outer_dash(unit) and is_number(candidate, lead + trail) {
+      has_no_numeral(candidate, trail)
+    }
+  } by {
+    number_is_signed(candidate, lead + trail)
+    prove is_placed_well(candidate, lead, unit, trail)
   }
 }

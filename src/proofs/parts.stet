@@ -43,6 +43,14 @@ proof fn search_finds_parts(notation: Notation, text: [Char]) {
   }
 }
 
+pub proof fn number_is_signed(notation: Notation, text: [Char]) {
+  require is_usable(notation)
+
+  claim if is_number(notation, text) { has_either_sign(notation, text) }
+
+  search_finds_parts(notation, text)
+}
+
 proof fn found_parts_fit(notation: Notation, text: [Char]) {
   require is_found_by_search(notation, text)
 
