@@ -1,7 +1,7 @@
 // Dashes and direction marks at the edges of a unit, where they could change an amount.
 
 import ../digit_detective { rewrite }
-import ../notations { Notation, english, german, swiss }
+import ../notations { Notation, english, german, swiss, trailing_minus }
 
 const both: List<Notation> = [english, german]
 
@@ -49,4 +49,19 @@ test "a unit with any dash at either end fits only after the digits" {
 test "a dash inside a unit, or beside a label, is no minus" {
   expect amounts(["t-km 5"], both, ["t-km"]) == [("5", "t-km")]
   expect rewrite(["Fr.- N/A"], both, english, ["Fr.-"], ["N/A"]).units == ["Fr.-"]
+}
+
+test "a whole price isn't negative because its unit stands before the dash" {
+  units: List<Text> = ["Fr.", "€"]
+  expect unreadable_at(["12.50 Fr.", "5 Fr.-", "5.50 Fr.-", "5 Fr.\u{200e}-"], [swiss], units)
+    == [1, 2, 3]
+  expect amounts(["5 Fr. -", "5- Fr.", "5 €-", "Fr. -.50"], [swiss], units)
+    == [("-5", "Fr."), ("-5", "Fr."), ("-5", "€"), ("-.50", "Fr.")]
+  expect amounts(["-,50"], [german], units) == [("-.50", none)]
+}
+
+test "a debt isn't written like a whole price" {
+  bank = Notation { ..english, negatives: [trailing_minus] }
+  expect rewrite(["-5 Fr.", "-5 €"], [swiss], bank, ["Fr.", "€"], keep_units: true).texts()
+    == ["5 Fr. -", "5 €-"]
 }
