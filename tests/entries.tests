@@ -146,3 +146,32 @@ test "no dash that stands for no cents makes a price negative" {
   sign = Sign { before: each("", "CHF "), after: each("{dash}", " {dash}", "{dash} €") }
   expect bare_five_in(sign, each(english, french)) is none
 }
+
+// Every text that's made of at most this many of the pieces.
+fn texts_from(pieces: [Str], max_pieces: Int) -> List<Text> {
+  var texts: List<Text> = [""]
+  for _ in 0..max_pieces {
+    texts = texts.flat_map(text => pieces.map(piece => "{text}{piece}")) + [""]
+  }
+
+  texts
+}
+
+// Whether the text's only dash is seen straight after a period, somewhere past its digits.
+fn looks_like_a_whole_price(text: Str, dash: Str) -> Bool {
+  [before, _] = text.replace("\u{200e}", "").split_text(dash).list() else return false
+  before.has('5') and before.ends_with(".")
+}
+
+test "no short text that looks like a whole price is read or written as a debt" {
+  units: List<Text> = each(["k.", "$."], ["k", "$", "k.", "$.", ".k", "k.-"])
+  (base, dash) = each((english, "-"), (french, "\u{2013}"))
+  notation = Notation { ..base, negatives: [Sign { after: dash }, Sign { before: dash }] }
+  for text in texts_from(["5", ".", dash, " ", "\u{200e}", "k", "$"], 5) {
+    if not text.has('5') { continue }
+    (value, _) = cell_of(text, units, [], notation) else continue
+    if not value.starts_with("-") { continue }
+    written = rewrite([text], [notation], notation, units, keep_units: true).texts()[0]
+    expect [text, written].filter(debt => looks_like_a_whole_price(debt, dash)) == []
+  }
+}
