@@ -102,6 +102,10 @@ Both match exactly, case included, apart from the spaces and direction marks aro
 
 **A unit that begins or ends with a dash fits only after the digits,** since a dash before them may be a minus. With `Fr.` and `Fr.-` listed, `5 Fr.-` is five and `Fr.-5` is minus five. With only `Fr.-` listed, `Fr.-5` is unreadable. Any hyphen, dash or minus sign that counts in `5.-` counts here.
 
+**After the digits, a unit that ends in a period doesn't fit if a dash follows it directly.** So with only `Fr.` listed, the whole price `5 Fr.-` is unreadable, as `5.-` is. Direction marks between them make no difference, and a byte order mark counts as one. A space does, so `5 Fr. -` is minus five.
+
+**`Fr. -.50` and `-,50` are read as negative,** though a price list may mean fifty cents by them.
+
 - **A number may carry one unit,** before or after its digits, and inside or outside its sign, as in `-$5`, `$-5`, `(5 €)` and `(5) €`. It's never scaled, so `8.50%` gives `8.50`.
 - **A label keeps its row,** and `texts()` puts the label there. It may have one unit before or after it, so `$ -` is the label `-` with the unit `$`. It never becomes zero.
 - **`texts()` fails with `MixedUnits`** if the numbers have two different units, unless it has an `Ambiguity` to report. `first` and `other` give the `index` and `unit` of the first number that has one, and of the first with another. Two spellings count as two units, so keep the units of such a column, or read it from `outcomes` and `units`.

@@ -2,13 +2,13 @@
 // this.
 //
 // It mustn't call the code that it judges. The exceptions are `is_padding`, `is_dash`,
-// `is_combining` and `unicode.is_letter`, which are lists of characters.
+// `is_direction_mark`, `is_combining` and `unicode.is_letter`, which are lists of characters.
 
 import unicode
 import ./cell { Cell }
 import ./grammar { chars_of, has_no_numeral, has_sign, is_digit, is_number, is_numeral, visible }
 import ./notation { Notation }
-import ./sign { is_dash, is_padding }
+import ./sign { is_dash, is_direction_mark, is_padding }
 import ./term { Term }
 import ./unit { is_combining }
 
@@ -168,8 +168,10 @@ pub spec fn is_placed_well(notation: Notation, lead: [Char], unit: [Char], trail
       and before.size > 0
       and is_numeral(notation, before[before.size - 1]))
   is_like_an_abbreviation = trail.first() == notation.decimal_mark and has_last_letter(unit)
+  is_like_a_price = unit.last() == '.'
+    and any at, char in trail { is_dash(char) and trail[..at].all(is_direction_mark) }
 
-  ((is_before_digits and not has_outer_dash(unit)) or is_after_digits)
+  ((is_before_digits and not has_outer_dash(unit)) or (is_after_digits and not is_like_a_price))
     and not is_like_an_abbreviation
 }
 

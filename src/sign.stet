@@ -12,10 +12,13 @@ pub const trailing_minus = Sign { after: "-" }
 pub const parentheses = Sign { before: "(", after: ")" }
 
 // Formatters for right-to-left scripts put direction marks beside a sign, and the first cell of a
-// file may begin with a byte order mark. Like spaces, they say nothing about the value.
-pub fn is_padding(char: Char) -> Bool {
-  char.is_space() or char is '\u{61c}' | '\u{200e}' | '\u{200f}' | '\u{feff}'
+// file may begin with a byte order mark, which counts as one. None of them can be seen.
+pub fn is_direction_mark(char: Char) -> Bool {
+  char is '\u{61c}' | '\u{200e}' | '\u{200f}' | '\u{feff}'
 }
+
+// These say nothing about a number's value.
+pub fn is_padding(char: Char) -> Bool { char.is_space() or is_direction_mark(char) }
 
 // Hyphens, dashes and minus signs, including the small and full-width ones.
 pub fn is_dash(char: Char) -> Bool {

@@ -24,6 +24,7 @@ test "of all Unicode, only white space, direction marks and the byte order mark 
     + "\u{2005}\u{2006}\u{2007}\u{2008}\u{2009}\u{200a}\u{2028}\u{2029}\u{202f}\u{205f}\u{3000}"
   marks = "\u{61c}\u{200e}\u{200f}\u{feff}"
   expect chars_where(is_padding) == (white_space + marks).char_list().sorted()
+  expect chars_where(is_direction_mark) == marks.char_list()
 }
 
 test "of all Unicode, only these are dashes" {

@@ -8,7 +8,7 @@ import ./cleaning {
 import ./grammar { is_usable }
 import ./notation { Notation }
 import ./number { is_signed }
-import ./sign { is_dash, is_padding }
+import ./sign { is_dash, is_direction_mark, is_padding }
 import ./term { Term }
 
 pub table UnitFlaw | description: Str {
@@ -106,7 +106,8 @@ fn is_in_place(notation: Notation, lead: [Char], unit: [Char], trail: [Char]) ->
   match side {
     // The dash in "Fr.-5" or "-$5" is a minus.
     :before => not begins_or_ends_with_dash(unit)
-    :after => true
+    // The one in "5 Fr.-" stands for no cents, as it does in "5.-".
+    :after => not (unit.last() == '.' and first_seen(trail) is some(next) and is_dash(next))
   }
 }
 
@@ -127,6 +128,8 @@ fn side_of_digits(notation: Notation, lead: [Char], trail: [Char]) -> Side? {
 
   none
 }
+
+fn first_seen(text: [Char]) -> Char? { try text.first_where(char => not is_direction_mark(char)) }
 
 fn begins_or_ends_with_dash(unit: [Char]) -> Bool {
   (unit.first() is some(first) and is_dash(first)) or (unit.last() is some(last) and is_dash(last))

@@ -127,7 +127,9 @@ test "a unit is parted from the sign only if they'd be misread together" {
 
   bank = Notation { ..swiss, negatives: [Sign { after: "-" }] }
   expect kept("-5 Fr.", ["Fr.", "Fr.-"], bank) == "5 Fr. -"
-  expect kept("-5 Fr.", ["Fr."], bank) == "5 Fr.-"
+  expect kept("-5 Fr.", ["Fr."], bank) == "5 Fr. -"
+  expect kept("-5 Fr", ["Fr", "Fr-"], bank) == "5 Fr -"
+  expect kept("-5 Fr", ["Fr"], bank) == "5 Fr-"
 
   credit = Notation { ..english, positives: [Sign { before: "C" }, Sign {}] }
   expect kept("$5", ["$", "C$"], credit) == "C $5"

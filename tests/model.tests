@@ -83,6 +83,7 @@ fn value_with_unit(text: Str, unit: Str, notation: Notation) -> Text? {
     (before, after) = (sign.before.trim(), sign.after.trim())
     for (left, right) in [(unit, ""[..]), (""[..], unit)] {
       if left.starts_with("-") or left.ends_with("-") { continue }
+      if right.ends_with(".") and text.contains("{right}-") { continue }
       for layers in [[(left, right), (before, after)], [(before, after), (left, right)]] {
         body = peeled(text, layers) else continue
         if model_value("{before}{body}{after}", notation) is some(value) { return value }

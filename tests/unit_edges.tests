@@ -1,7 +1,7 @@
 // Dashes and direction marks at the edges of a unit, where they could change an amount.
 
 import ../digit_detective { rewrite }
-import ../notations { Notation, english, german, swiss, trailing_minus }
+import ../notations { Notation, Sign, english, german, swiss, trailing_minus }
 
 const both: List<Notation> = [english, german]
 
@@ -58,6 +58,14 @@ test "a whole price isn't negative because its unit stands before the dash" {
   expect amounts(["5 Fr. -", "5- Fr.", "5 €-", "Fr. -.50"], [swiss], units)
     == [("-5", "Fr."), ("-5", "Fr."), ("-5", "€"), ("-.50", "Fr.")]
   expect amounts(["-,50"], [german], units) == [("-.50", none)]
+}
+
+test "any dash makes a whole price, unless a space parts it from the unit's period" {
+  dash = each(dashes.char_list())
+  bank = Notation { ..each(english, german), negatives: [Sign { after: "{dash}" }] }
+  marks = each("", "\u{61c}", "\u{feff}", "\u{200f}\u{200e}")
+  expect unreadable_at(["5 kr.{marks}{dash}"], [bank], ["kr", "kr."]) == [0]
+  expect amounts(["5 kr.{marks}\u{a0}{marks}{dash}"], [bank], ["kr", "kr."]) == [("-5", "kr.")]
 }
 
 test "a debt isn't written like a whole price" {
