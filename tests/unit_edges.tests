@@ -73,3 +73,19 @@ test "a debt isn't written like a whole price" {
   expect rewrite(["-5 Fr.", "-5 €"], [swiss], bank, ["Fr.", "€"], keep_units: true).texts()
     == ["5 Fr. -", "5 €-"]
 }
+
+const spellings: List<Text> = ["Rs", "Rs.", "S/", "S/.", "$"]
+
+test "an invisible mark doesn't turn a unit's period into a decimal mark" {
+  entries: List<Text> = ["Rs\u{200e}.500", "S/\u{feff}.500", "Rs\u{200f}\u{200e},50", "Rs 1.234"]
+  expect unreadable_at(entries, both, spellings) == [0, 1, 2]
+  expect unreadable_at(["$\u{61c}.50", "(Rs.\u{200e},50)"], both, spellings) == [0, 1]
+}
+
+test "a unit still fits if invisible marks aren't all that parts it from a decimal mark" {
+  entries: List<Text> = ["Rs.\u{200e}500", "Rs\u{200e}500", "Rs\u{200e} .50", "Rs-.50", "$.50"]
+  expect amounts(entries, both, spellings)
+    == [("500", "Rs."), ("500", "Rs"), (".50", "Rs"), ("-.50", "Rs"), (".50", "$")]
+  expect amounts(["Rs \u{200e}.50", "Rs\u{200e}-\u{200e}.50"], both, spellings)
+    == [(".50", "Rs"), ("-.50", "Rs")]
+}
