@@ -3,7 +3,8 @@
 
 import ../digit_detective { rewrite }
 import ../notations {
-  Grouping, Notation, Sign, common, english, french, lakhs, myriads, parentheses, plain, thousands,
+  Grouping, Notation, Sign, common, english, french, german, lakhs, myriads, parentheses, plain,
+  thousands,
 }
 import ./model { model_cell, model_value }
 
@@ -173,5 +174,16 @@ test "no short text that looks like a whole price is read or written as a debt" 
     if not value.starts_with("-") { continue }
     written = rewrite([text], [notation], notation, units, keep_units: true).texts()[0]
     expect [text, written].filter(debt => looks_like_a_whole_price(debt, dash)) == []
+  }
+}
+
+test "direction marks never make a short text read as another amount than it looks" {
+  units: List<Text> = each(["k", "$"], ["k", "k.", "$", "$.", "$,", ".k"])
+  notation = each(english, german)
+  for text in texts_from(["500", ".", ",", "-", "\u{200e}", "k", "$"], 5) {
+    seen = text.replace("\u{200e}", "")
+    if seen == text { continue }
+    (value, _) = cell_of(text, units, [], notation) else continue
+    expect (text, cell_of(seen, units, [], notation).map(cell => cell.0)) == (text, some(value))
   }
 }
