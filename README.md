@@ -100,6 +100,8 @@ Both match exactly, case included, apart from the spaces and direction marks aro
 
 **List every spelling of a unit,** such as both `Rs` and `Rs.`. The longest that fits is taken. A decimal mark may not directly follow a unit that ends in a letter, so with only `Rs` listed, `Rs.500` is unreadable. Other units have no such protection, since `$.50` has to be read. With `S/` listed and not `S/.`, the entry `S/.500` becomes `.500`.
 
+**No unit fits if direction marks, and nothing else, stand between it and a decimal mark after it.** So `Rs\u{200e}.500`, which looks just like `Rs.500`, is unreadable, and so is `$\u{200e}.50`. A byte order mark counts as a direction mark. `Rs .50` and `$.50` are read.
+
 **A unit that begins or ends with a dash fits only after the digits,** since a dash before them may be a minus. With `Fr.` and `Fr.-` listed, `5 Fr.-` is five and `Fr.-5` is minus five. With only `Fr.-` listed, `Fr.-5` is unreadable. Any hyphen, dash or minus sign that counts in `5.-` counts here.
 
 **After the digits, a unit that ends in a period doesn't fit if a dash follows it directly.** So with only `Fr.` listed, the whole price `5 Fr.-` is unreadable, as `5.-` is. Direction marks between them make no difference, and a byte order mark counts as one. A space does, so `5 Fr. -` is minus five.

@@ -171,8 +171,13 @@ pub spec fn is_placed_well(notation: Notation, lead: [Char], unit: [Char], trail
   is_like_a_price = unit.last() == '.'
     and any at, char in trail { is_dash(char) and trail[..at].all(is_direction_mark) }
 
+  has_hidden_gap = any at, char in trail {
+    at > 0 and char == notation.decimal_mark and trail[..at].all(is_direction_mark)
+  }
+
   ((is_before_digits and not has_outer_dash(unit)) or (is_after_digits and not is_like_a_price))
     and not is_like_an_abbreviation
+    and not has_hidden_gap
 }
 
 pub spec fn has_last_letter(unit: [Char]) -> Bool {

@@ -97,17 +97,23 @@ fn fits(lead: [Char], unit: [Char], trail: [Char], candidates: [Notation]) -> Bo
 }
 
 fn is_in_place(notation: Notation, lead: [Char], unit: [Char], trail: [Char]) -> Bool {
+  proved require is_usable(notation)
+
   claim result == is_placed_well(notation, lead, unit, trail)
 
-  // The period in "Rs.500" more likely belongs to a spelling of the unit that wasn't listed.
-  if trail.first() == notation.decimal_mark and ends_in_letter(unit) { return false }
+  // The period in "Rs.500" more likely belongs to a spelling of the unit that wasn't listed. So
+  // may one that only direction marks keep apart from a unit, whatever that ends in.
+  next = first_seen(trail)
+  if next == notation.decimal_mark and (ends_in_letter(unit) or trail.first() != next) {
+    return false
+  }
 
   side = side_of_digits(notation, lead, trail) else return false
   match side {
     // The dash in "Fr.-5" or "-$5" is a minus.
     :before => not begins_or_ends_with_dash(unit)
     // The one in "5 Fr.-" stands for no cents, as it does in "5.-".
-    :after => not (unit.last() == '.' and first_seen(trail) is some(next) and is_dash(next))
+    :after => not (unit.last() == '.' and next is some(char) and is_dash(char))
   }
 }
 

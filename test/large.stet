@@ -73,11 +73,11 @@ fn column_of(number: Str) -> List<Text> {
 // Reading the whole entry again for each of its units would take hours.
 fn refuse_entries_full_of_units() {
   repeats = 100_000
-  for piece in ["$", "1$", "$.", "$ ", "-$"] {
-    for edge in ["", " ", "x"] {
+  for piece in ["$", "1$", "$.", "$ ", "-$", "$\u{200e}"] {
+    for edge in ["", " ", "x", "\u{200e}"] {
       margin = edge.repeat(repeats)
       entry = "{margin}{piece.repeat(repeats)}5{margin}"
-      _ = rewrite([entry], common, plain, ["$"], ["-"]) catch :conflict(_) { continue }
+      _ = rewrite([entry], common, plain, ["$", "-$", "$."], ["-"]) catch :conflict(_) { continue }
       fail Wrong { what: "an entry with many units was read" }
     }
   }

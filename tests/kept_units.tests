@@ -102,7 +102,7 @@ test "with no units listed, keeping them changes no answer" {
 test "half a rupee doesn't become fifty, or unreadable, when its unit meets the decimal mark" {
   units: List<Text> = each(["Rs"], ["Rs", "Rs."])
   expect kept(each("Rs-.50", "Rs(.50)", "Rs-,50"), units) == "-Rs .50"
-  expect kept(each("Rs+.50", "Rs\u{200e}.50", "Rs .50"), units) == "Rs .50"
+  expect kept(each("Rs+.50", "Rs\u{200e}+.50", "Rs .50"), units) == "Rs .50"
   expect kept("Rs-.50", units, german) == "-Rs ,50"
   expect kept("Rs-0.50", units) == "-Rs0.50"
 }
