@@ -165,4 +165,4 @@ The proofs stop at four definitions, which are written apart from the reader and
 - That a kept unit gets an extra space only where it would otherwise be misread, and that ordinary units are never refused as misread. The proofs take the list of spacings to try from the code, so they'd miss a mistake in it.
 - Which label and unit are reported where an entry matches several, and that spaces around a usable label don't make it a number.
 - Which flaw is reported for an unusable notation, unit or label, and the wording of messages.
-- Size and speed. A million rows, with or without units, kept or not, or a number with three million digits, take seconds. Weighing 600 candidates together takes about as long as trying each by itself.
+- Size and speed. A million rows, with or without units, kept or not, or a number with three million digits, take seconds. Weighing 600 candidates together takes about as long as trying each by itself, and a batch with 200,000 labels about as long as its rows do ten labels at a time.

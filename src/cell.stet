@@ -12,7 +12,7 @@ import ./grammar { chars_of, has_no_numeral, is_digit, is_number, is_usable }
 import ./notation { Notation }
 import ./number { number_is_signed, parse }
 import ./reading { joined }
-import ./term { Term, are_as_listed, trim }
+import ./term { Term, TermIndex, are_as_listed, trim }
 import ./unit { split_unit }
 
 // `bare` is all that the notations get to see: a number without its unit, nothing for a label, and
@@ -42,7 +42,8 @@ pub fn cells_of(
     every index, cell in result { keeps_number(cell, entries[index], candidates) }
   }
 
-  entries.map(entry => cell_of(entry, units, labels, candidates))
+  label_index = TermIndex(labels)
+  entries.map(entry => cell_of(entry, units, label_index, candidates))
 }
 
 pub fn bare_texts(cells: [Cell]) -> List<Str> {
@@ -53,13 +54,13 @@ pub fn bare_texts(cells: [Cell]) -> List<Str> {
 
 // A unit and a label can spell a number together, as "m" and "5 k" do if "km" is listed too. That
 // number mustn't be skipped, so it's tried first.
-fn cell_of(entry: Str, units: [Term], labels: [Term], candidates: [Notation]) -> Cell {
+fn cell_of(entry: Str, units: [Term], labels: TermIndex, candidates: [Notation]) -> Cell {
   proved require candidates.all(is_usable)
 
-  claim is_cell_of(result, entry, units, labels, candidates)
+  claim is_cell_of(result, entry, units, labels.terms, candidates)
   claim if are_as_listed(units) { keeps_minus(result, candidates) }
   claim if hold_no_digit(units, candidates) { keeps_number(result, entry, candidates) } by {
-    cell_keeps_number(result, entry, units, labels, candidates)
+    cell_keeps_number(result, entry, units, labels.terms, candidates)
   }
 
   as_number(entry, units, candidates) else as_label(entry, units, labels) else Cell { bare: entry }
@@ -92,38 +93,33 @@ fn is_read(text: [Char], candidates: [Notation]) -> Bool {
   candidates.any(candidate => parse(candidate, text) is not none)
 }
 
-fn as_label(entry: Str, units: [Term], labels: [Term]) -> Cell? {
-  claim (result is not none) == is_label(trimmed(chars_of(entry)), units, labels)
+fn as_label(entry: Str, units: [Term], labels: TermIndex) -> Cell? {
+  claim (result is not none) == is_label(trimmed(chars_of(entry)), units, labels.terms)
   claim if result is some(cell) {
-    is_cell_of_label(cell, trimmed(chars_of(entry)), units, labels)
+    is_cell_of_label(cell, trimmed(chars_of(entry)), units, labels.terms)
   }
 
   chars = entry.char_list()
   text = trim(chars)
-  if find_label(text, labels) is some(at) { return Cell { bare: "", label: labels[at].listed } }
+  if labels.find(text) is some(label) { return Cell { bare: "", label } }
 
   fitting = units.filter(unit => find_label_beside(text, unit.chars, labels) is not none)
   unit = try fitting.max_by(unit => unit.chars.size)
-  at = try find_label_beside(text, unit.chars, labels)
-  Cell { bare: "", unit: unit.listed, label: labels[at].listed }
+  Cell { bare: "", unit: unit.listed, label: try find_label_beside(text, unit.chars, labels) }
 }
 
-fn find_label_beside(text: [Char], unit: [Char], labels: [Term]) -> Size? {
-  claim if result is some(at) {
-    at < labels.size and is_pair(text, unit, labels[at].chars)
+fn find_label_beside(text: [Char], unit: [Char], labels: TermIndex) -> Str? {
+  claim if result is some(listed) {
+    any label in labels.terms { label.listed == listed and is_pair(text, unit, label.chars) }
   } else {
-    every label in labels { not is_pair(text, unit, label.chars) }
+    every label in labels.terms { not is_pair(text, unit, label.chars) }
   }
 
-  if text.strip_prefix(unit) is some(rest) and find_label(trim(rest), labels) is some(at) {
-    return at
+  if text.strip_prefix(unit) is some(rest) and labels.find(trim(rest)) is some(listed) {
+    return listed
   }
 
-  find_label(trim(try text.strip_suffix(unit)), labels)
-}
-
-fn find_label(text: [Char], labels: [Term]) -> Size? {
-  labels.find_where(label => label.chars == text)
+  labels.find(trim(try text.strip_suffix(unit)))
 }
 
 pub table LabelFlaw | description: Str {
