@@ -12,18 +12,32 @@ stet new app tool empty
 cd app
 stet add "$package" local/digit_detective
 
-try_example() {
+example() {
   awk -v wanted="$1" '
     /^```/ { inside = $0 == "```stet" && ++seen == wanted; next }
     inside
-  ' "$package/README.md" > src/main.stet
+  ' "$package/README.md"
+}
+
+try_example() {
+  example "$1" > src/main.stet
   stet prove
   stet build
   test "$(tmp/main)" = "$2"
 }
 
-try_example 1 '1,234 | 12.50 | -7,000
+# Releases the program on standard input, with panics forbidden.
+release_strictly() {
+  { printf 'must not panic\n\n'; cat; } > src/main.stet
+  stet release
+}
+
+first_output='1,234 | 12.50 | -7,000
 settled by 12,50'
+example 1 | release_strictly
+test "$(out/main)" = "$first_output"
+
+try_example 1 "$first_output"
 try_example 2 '(12,345.60)'
 try_example 3 'Amount | 1234.50 | - | -12.00 | 7000
 $'
