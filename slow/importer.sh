@@ -32,6 +32,25 @@ release_strictly() {
   stet release
 }
 
+# This makes every public call, on input from outside, and prints every kind of failure.
+release_strictly <<'END'
+import local/digit_detective { rewrite }
+import local/digit_detective/notations { DigitSet, Notation, common, english }
+
+fn main() {
+  [digits, entry, unit, label] = Env.args().map(arg => "{arg}") else return
+  target = Notation { ..english, digits: DigitSet.from_text(digits) else return }
+  if target.flaw() is some(flaw) { Console.print(flaw.description) }
+  for keep_units in [false, true] {
+    line = rewrite([label, entry], common, target, [unit], [label], keep_units).texts().join(" ")
+      catch failure { "{failure}" }
+    Console.print(line)
+  }
+}
+END
+test "$(out/main ABCDEFGHIJ '1,5 kg' kg Weight)" = 'Weight B.F
+Weight B.F kg'
+
 first_output='1,234 | 12.50 | -7,000
 settled by 12,50'
 example 1 | release_strictly
