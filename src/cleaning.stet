@@ -160,24 +160,34 @@ pub spec fn has_either_sign(notation: Notation, text: [Char]) -> Bool {
 pub spec fn is_placed_well(notation: Notation, lead: [Char], unit: [Char], trail: [Char]) -> Bool {
   opaque
 
+  mark_count = trail.find_where(char => not is_direction_mark(char)) else trail.size
+  is_like_a_price = unit.last() == '.' and trail.get(mark_count) is some(next) and is_dash(next)
+  is_like_an_abbreviation = trail.first() == notation.decimal_mark and has_last_letter(unit)
+  has_hidden_gap = mark_count > 0 and trail.get(mark_count) == notation.decimal_mark
+  fits_before = is_before_digits(notation, lead, trail) and not has_outer_dash(unit)
+  fits_after = is_after_digits(notation, lead, trail) and not is_like_a_price
+
+  (fits_before or fits_after) and not is_like_an_abbreviation and not has_hidden_gap
+}
+
+// Whether a unit between these is first in its entry, or just before the first numeral.
+pub spec fn is_before_digits(notation: Notation, lead: [Char], trail: [Char]) -> Bool {
+  opaque
+
   (before, after) = (visible(lead), visible(trail))
-  is_before_digits = before.size == 0
+  before.size == 0
     or (has_no_numeral(notation, lead) and after.size > 0 and is_numeral(notation, after[0]))
-  is_after_digits = after.size == 0
+}
+
+// Whether a unit between these is last in its entry, or just after the last numeral.
+pub spec fn is_after_digits(notation: Notation, lead: [Char], trail: [Char]) -> Bool {
+  opaque
+
+  (before, after) = (visible(lead), visible(trail))
+  after.size == 0
     or (has_no_numeral(notation, trail)
       and before.size > 0
       and is_numeral(notation, before[before.size - 1]))
-  is_like_an_abbreviation = trail.first() == notation.decimal_mark and has_last_letter(unit)
-  is_like_a_price = unit.last() == '.'
-    and any at, char in trail { is_dash(char) and trail[..at].all(is_direction_mark) }
-
-  has_hidden_gap = any at, char in trail {
-    at > 0 and char == notation.decimal_mark and trail[..at].all(is_direction_mark)
-  }
-
-  ((is_before_digits and not has_outer_dash(unit)) or (is_after_digits and not is_like_a_price))
-    and not is_like_an_abbreviation
-    and not has_hidden_gap
 }
 
 pub spec fn has_last_letter(unit: [Char]) -> Bool {

@@ -2,8 +2,8 @@
 
 import unicode
 import ./cleaning {
-  first_fit, fits_between, has_last_letter, is_longest_to_fit, is_placed_well, is_usable_unit,
-  rest_without,
+  first_fit, fits_between, has_last_letter, is_after_digits, is_before_digits, is_longest_to_fit,
+  is_placed_well, is_usable_unit, rest_without,
 }
 import ./grammar { is_usable }
 import ./notation { Notation }
@@ -97,16 +97,14 @@ fn fits(lead: [Char], unit: [Char], trail: [Char], candidates: [Notation]) -> Bo
 }
 
 fn is_in_place(notation: Notation, lead: [Char], unit: [Char], trail: [Char]) -> Bool {
-  proved require is_usable(notation)
-
   claim result == is_placed_well(notation, lead, unit, trail)
 
-  // The period in "Rs.500" more likely belongs to a spelling of the unit that wasn't listed. So
-  // may one that only direction marks keep apart from a unit, whatever that ends in.
+  // The period in "Rs.500" more likely belongs to a spelling of the unit that wasn't listed.
+  if trail.first() == notation.decimal_mark and ends_in_letter(unit) { return false }
+
+  // Direction marks before that period would hide even a spelling that was.
   next = first_seen(trail)
-  if next == notation.decimal_mark and (ends_in_letter(unit) or trail.first() != next) {
-    return false
-  }
+  if next == notation.decimal_mark and trail.first() != next { return false }
 
   side = side_of_digits(notation, lead, trail) else return false
   match side {
@@ -122,6 +120,11 @@ type Side = before | after
 // A unit stands at either end of its entry, or next to the first or the last numeral. Each search
 // goes outward from the unit, which keeps an entry that's full of units from taking quadratic time.
 fn side_of_digits(notation: Notation, lead: [Char], trail: [Char]) -> Side? {
+  claim (result == :after) == is_after_digits(notation, lead, trail)
+  claim if result != :after {
+    (result == :before) == is_before_digits(notation, lead, trail)
+  }
+
   next = trail.first_where(char => not is_padding(char)) else return :after
   previous = lead.last_where(char => not is_padding(char)) else return :before
   if notation.is_numeral(next) and lead.find_last_where(char => notation.is_numeral(char)) is none {
