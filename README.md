@@ -140,9 +140,9 @@ The unit stays on its side of the digits, and goes inside the target's sign. It'
 ## What's proved
 These hold for every batch, unit, label and notation, including your own. The claims are on `rewrite` and `texts`, in [digit_detective.stet](digit_detective.stet), and on `cells_of`, in [src/cell.stet](src/cell.stet).
 
-- **Every call ends, and none panics.** Running out of memory isn't covered.
+- **Every call ends, and none panics.** Running out of memory isn't covered. A program that says `must not panic` can call the package. Its first release takes a minute or two longer, since it proves that again.
 - **Units and labels are never evidence.** The rules below for survivors, numbers, clues and conflicts apply to the batch with its units removed and its labels blanked. Clues and conflicts still quote the entries as they were passed in.
-- **A number's unit** is the longest listed one that fits beside it. Only the unit is taken out, and never a digit. An entry that a candidate reads as it stands has no unit.
+- **A number's unit** is the longest listed one that fits beside it. Only the unit is taken out, and never a digit. It never begins or ends with a dash that stood before the digits. An entry that a candidate reads as it stands has no unit.
 - **An entry comes back as a label** exactly when it's a listed label, alone or with one unit, and no candidate reads it as a number, with or without a unit. The label and the unit that are reported make up the whole entry.
 - **The survivors** are exactly the candidates in which every entry is blank or a number. A number is a whole part and a fraction, with at least one digit, inside one of the notation's signs. Its whole part has all of the pattern's group marks, or none where they aren't required. `0,123` and `0.123` aren't grouped numbers, and `5.-` isn't a signed one.
 - **The sign** is negative exactly when the entry has one of the notation's negative signs.
@@ -158,9 +158,9 @@ These hold for every batch, unit, label and notation, including your own. The cl
 The proofs stop at four definitions, which are written apart from the reader and the writer. [src/grammar.stet](src/grammar.stet) says which texts are numbers and which notations are usable, [src/cleaning.stet](src/cleaning.stet) says where a unit fits, what a label matches and which of them are usable, [src/value.stet](src/value.stet) says what a text means and how a number is spelled, and [src/keeping.stet](src/keeping.stet) says how it's spelled with its unit. No proof says that people write that way, or that your batch is in one of your candidates.
 
 ## What's only tested
-- That those definitions are the intended ones. The package is compared with a separate, plain reader on every short text from a small alphabet, on every placing of group marks in up to 14 characters, on slips of one character in long numbers, and on generated batches. Those with units and labels are compared with the same batches cleaned by hand, and kept units with ones put back by hand.
+- That those definitions are the intended ones. The package is compared with a separate, plain reader on every short text from a small alphabet, on every placing of group marks in up to 14 characters, on slips of one character in long numbers, and on generated batches. Those with units and labels are compared with the same batches cleaned by hand, and kept units with ones put back by hand. Every short text is also tried for a whole price that's read or written as negative, and for a direction mark that moves its decimal mark.
 - The ready-made notations: their digits, marks, patterns and signs, and which are in `common`. Most are also checked against text that ICU wrote. `DigitSet.from_text`, which makes their digit sets, is only tested too.
-- Which characters are ignored around the digits, and so which entries are blank, and which count as the dash in `5.-`. The proofs share those two lists with the code, and tests check them on all of Unicode.
+- Which characters are ignored around the digits, and so which entries are blank, which of those are direction marks, and which count as the dash in `5.-`. The proofs have the same three lists as the code, and tests check them on all of Unicode.
 - Which characters count as a letter at the end of a unit. The proofs share Unicode's tables with the code.
 - That a kept unit gets an extra space only where it would otherwise be misread, and that ordinary units are never refused as misread. The proofs take the list of spacings to try from the code, so they'd miss a mistake in it.
 - Which label and unit are reported where an entry matches several, and that spaces around a usable label don't make it a number.

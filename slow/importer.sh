@@ -1,7 +1,7 @@
 #!/bin/sh
 # Adds the package to a new program, and proves and runs each of the README's examples there. An
 # importer proves some of the package's claims again, and that can fail although the gate passes.
-# Run this from the project's top.
+# Two programs that forbid panics are released there too. Run this from the project's top.
 set -eu
 
 package=$PWD
@@ -61,4 +61,4 @@ try_example 2 '(12,345.60)'
 try_example 3 'Amount | 1234.50 | - | -12.00 | 7000
 $'
 try_example 4 'Preis | 1,234.50 € | -$7.00 | 12'
-echo "The examples are proved, and print what the README says."
+echo "The examples are proved, and print what the README says. The strict programs are released."

@@ -1,12 +1,16 @@
 // What a text means in a notation. The claims hold the reader and the writer to this.
 //
-// It mustn't call the code that it judges, or one slip would change both. The exceptions are
-// `is_padding` and `is_dash`, which are lists of characters, and are tested on all of Unicode.
+// It mustn't call the code that it judges, or one slip would change both. Outside its claims, it
+// mustn't call other ordinary code either, even std's `is_space` or `chars`. These words are used
+// in `proved require` lines, and if one of those reaches such code, an importer that says
+// `must not panic` can't be released. Only slow/importer.sh notices that.
+
+part proofs/grammar
 
 import ./digits { DigitSet }
 import ./grouping { GroupSize }
 import ./notation { Notation }
-import ./sign { Sign, is_dash, is_padding }
+import ./sign { Sign, is_padding }
 
 // Whether the text can be cut into the parts of a number.
 pub spec fn is_number(notation: Notation, text: [Char]) -> Bool {
@@ -36,7 +40,7 @@ pub spec fn has_parts_at(
   fraction = text[point..end]
   after = text[end..]
   has_digit = whole.size > 0 or fraction.size > 1
-  is_like_a_price = fraction.size == 1 and after.any(is_dash)  // "5.-"
+  is_like_a_price = fraction.size == 1 and after.any(counts_as_dash)  // "5.-"
 
   is_whole_part(notation, whole)
     and is_fraction(notation, fraction)
@@ -91,7 +95,31 @@ pub spec fn are_digits(notation: Notation, text: [Char]) -> Bool {
 // No program can hold a longer text. Without this test, each lemma about entries would have to show
 // that again, and an importer's proof fails to.
 pub spec fn chars_of(text: Str) -> [Char] {
-  if text.size <= Size.max_items() { text.chars.remaining() } else { [] }
+  opaque
+
+  claim result == if text.size <= max_text_size { text.chars.remaining() } else { [] } by {
+    if text.size <= max_text_size { codes_are_chars(text) }
+  }
+
+  if text.size <= max_text_size { utf8_chars(text).map(char_with_code) } else { [] }
+}
+
+const max_text_size = Size.max_items()
+
+// Every code in a text is a character's.
+spec fn char_with_code(code: Int) -> Char {
+  if 0 <= code < 0xd800 or 0xe000 <= code <= 0x10ffff { Char(u32(code)) } else { '\u{fffd}' }
+}
+
+// Unicode's white space, the direction marks and the byte order mark.
+pub spec fn counts_as_padding(char: Char) -> Bool {
+  char is '\t'..='\r' | ' ' | '\u{85}' | '\u{a0}' | '\u{1680}' | '\u{2000}'..='\u{200a}'
+    or char is '\u{2028}' | '\u{2029}' | '\u{202f}' | '\u{205f}' | '\u{3000}'
+    or char is '\u{61c}' | '\u{200e}' | '\u{200f}' | '\u{feff}'
+}
+
+pub spec fn counts_as_dash(char: Char) -> Bool {
+  char is '-' | '\u{2010}'..='\u{2015}' | '\u{2212}' | '\u{fe58}' | '\u{fe63}' | '\u{ff0d}'
 }
 
 pub spec fn is_digit(notation: Notation, char: Char) -> Bool { notation.digits.chars.has(char) }
@@ -104,7 +132,11 @@ pub spec fn has_no_numeral(notation: Notation, text: [Char]) -> Bool {
   every char in text { not is_numeral(notation, char) }
 }
 
-pub spec fn visible(text: [Char]) -> [Char] { text.filter(char => not is_padding(char)) }
+pub spec fn visible(text: [Char]) -> [Char] {
+  claim result == text.filter(char => not is_padding(char))
+
+  text.filter(char => not counts_as_padding(char))
+}
 
 // Whether what stands before and after a number is one of these signs, apart from padding.
 pub spec fn is_sign(signs: [Sign], before: [Char], after: [Char]) -> Bool {
@@ -126,8 +158,8 @@ pub spec fn is_usable(notation: Notation) -> Bool {
   has_no_repeat(notation.digits)
     and not is_digit(notation, notation.decimal_mark)
     and has_no_numeral(notation, notation.group_marks)
-    and not is_padding(notation.decimal_mark)
-    and not notation.digits.chars.any(is_padding)
+    and not counts_as_padding(notation.decimal_mark)
+    and not notation.digits.chars.any(counts_as_padding)
     and are_usable_signs(notation, notation.positives)
     and are_usable_signs(notation, notation.negatives)
     and every negative in notation.negatives {

@@ -1,5 +1,7 @@
 // What stands around the digits to say that a number is positive or negative.
 
+import ./grammar { counts_as_dash, counts_as_padding }
+
 // Spaces and direction marks in a sign are written, but are ignored when an entry is read. So
 // `Sign { after: " CR" }` reads "5CR" too.
 pub data Sign { before: Text = "", after: Text = "" }
@@ -18,10 +20,16 @@ pub fn is_direction_mark(char: Char) -> Bool {
 }
 
 // These say nothing about a number's value.
-pub fn is_padding(char: Char) -> Bool { char.is_space() or is_direction_mark(char) }
+pub fn is_padding(char: Char) -> Bool {
+  claim result == counts_as_padding(char)
+
+  char.is_space() or is_direction_mark(char)
+}
 
 // Hyphens, dashes and minus signs, including the small and full-width ones.
 pub fn is_dash(char: Char) -> Bool {
+  claim result == counts_as_dash(char)
+
   char is '-' | '\u{2010}'..='\u{2015}' | '\u{2212}' | '\u{fe58}' | '\u{fe63}' | '\u{ff0d}'
 }
 
