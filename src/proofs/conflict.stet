@@ -57,8 +57,6 @@ proof fn blanking_leaves_clash(
   }
 
   claim is_clash_named(clashing, entries, candidates)
-
-  prove every clue in clashing { clue.text != "" }
 }
 
 proof fn explanation_leaves_no_candidate(

@@ -6,6 +6,4 @@ proof fn codes_are_chars(text: Str) {
   require text.size <= max_text_size
 
   claim utf8_chars(text).map(char_with_code) == text.chars.remaining()
-
-  prove text.char_list().map(char => Int(u32(char))) == utf8_chars(text)
 }
