@@ -1,16 +1,12 @@
 #!/bin/sh
-# Adds the package to a new program, and proves and runs each of the README's examples there. An
-# importer proves some of the package's claims again, and that can fail although the gate passes.
-# Two programs that forbid panics are released there too. Run this from the project's top.
+# Proves, releases and runs programs that import the package, as a new user would. An importer
+# proves many of the package's claims again, and that can fail although the gate passes.
+# Run this from the project's top. Each program takes a minute or more.
 set -eu
 
 package=$PWD
 scratch=$(mktemp -d)
 trap 'rm -rf "$scratch"' EXIT
-cd "$scratch"
-stet new app tool empty
-cd app
-stet add "$package" local/digit_detective
 
 example() {
   awk -v wanted="$1" '
@@ -19,21 +15,44 @@ example() {
   ' "$package/README.md"
 }
 
-try_example() {
-  example "$1" > src/main.stet
+# Releases the program on standard input, and expects it to print $1, given the other arguments.
+# Each has an empty cache, since a used one may hold a proof that a new machine wouldn't find.
+expect_release() (
+  expected=$1
+  shift
+  cd "$(mktemp -d "$scratch/XXXXXX")"
+  tee main.stet
+  export STET_CACHE="$PWD/cache"
+  stet new app tool empty
+  cd app
+  stet add "$package" local/digit_detective
+  mv ../main.stet src/main.stet
   stet prove
-  stet build
-  test "$(tmp/main)" = "$2"
-}
-
-# Releases the program on standard input, with panics forbidden.
-release_strictly() {
-  { printf 'must not panic\n\n'; cat; } > src/main.stet
   stet release
-}
+  out/main "$@" > ../printed
+  printf '%s\n' "$expected" | diff - ../printed
+)
+
+first_output='1,234 | 12.50 | -7,000
+settled by 12,50'
+example 1 | expect_release "$first_output"
+example 2 | expect_release '(12,345.60)'
+example 3 | expect_release 'Amount | 1234.50 | - | -12.00 | 7000
+$'
+example 4 | expect_release 'Preis | 1,234.50 € | -$7.00 | 12'
+
+for rule in 'must terminate' 'must only panic explicitly' 'must not panic'; do
+  { printf '%s\n\n' "$rule"; example 1; } | expect_release "$first_output"
+done
+
+example 1 | awk '{ print } /^fn main/ { print "  claim never panics\n" }' \
+  | expect_release "$first_output"
 
 # This makes every public call, on input from outside, and prints every kind of failure.
-release_strictly <<'END'
+expect_release 'Weight B.F
+Weight B.F kg' ABCDEFGHIJ '1,5 kg' kg Weight <<'END'
+must not panic
+
 import local/digit_detective { rewrite }
 import local/digit_detective/notations { DigitSet, Notation, common, english }
 
@@ -48,17 +67,5 @@ fn main() {
   }
 }
 END
-test "$(out/main ABCDEFGHIJ '1,5 kg' kg Weight)" = 'Weight B.F
-Weight B.F kg'
 
-first_output='1,234 | 12.50 | -7,000
-settled by 12,50'
-example 1 | release_strictly
-test "$(out/main)" = "$first_output"
-
-try_example 1 "$first_output"
-try_example 2 '(12,345.60)'
-try_example 3 'Amount | 1234.50 | - | -12.00 | 7000
-$'
-try_example 4 'Preis | 1,234.50 € | -$7.00 | 12'
-echo "The examples are proved, and print what the README says. The strict programs are released."
+echo "Every program is proved and released, and prints what it should."
