@@ -18,6 +18,7 @@
 12. If units are kept, a number is written with the one unit that it had, and a number that had none gains none.
 13. If a call that keeps units gives a report, its survivors, clues and units are the same as without keeping them.
 14. A dash before my digits is never taken as the first or last character of a number's unit.
+15. My program can be proved and released with the package, on a machine that has never seen it, even if it says `must not panic`.
 
 ## Other rules
 - Apart from "0,123" and "0.123", a padded number may be grouped, as in "0,123.50", "0 123" and "001,234".

@@ -5,7 +5,7 @@ A Stet package that rewrites numbers from one regional notation to another. It w
 An imported column says `1.234`, and only its neighbors show whether that's about one or about a thousand. You pass in the column and some candidate notations. Each candidate that an entry contradicts is ruled out, and an entry is converted only if all the survivors agree on it. Numbers stay as digits throughout, so they can be any length, nothing is rounded, and `1.50` keeps its zero.
 
 ## Using it
-In your project, run `stet add DIR local/digit_detective`, where DIR is this folder.
+In your project, run `stet add DIR local/digit_detective`, where DIR is this folder. Your first `stet prove` or `stet release` then takes a minute or two, since it proves many of the package's claims again.
 
 ```stet
 import local/digit_detective { rewrite }
@@ -140,7 +140,7 @@ The unit stays on its side of the digits, and goes inside the target's sign. It'
 ## What's proved
 These hold for every batch, unit, label and notation, including your own. The claims are on `rewrite` and `texts`, in [digit_detective.stet](digit_detective.stet), and on `cells_of`, in [src/cell.stet](src/cell.stet).
 
-- **Every call ends, and none panics.** Running out of memory isn't covered. A program that says `must not panic` can call the package. Its first release takes a minute or two longer, since it proves that again.
+- **Every call ends, and none panics.** Running out of memory isn't covered. A program that says `must not panic` can call the package.
 - **Units and labels are never evidence.** The rules below for survivors, numbers, clues and conflicts apply to the batch with its units removed and its labels blanked. Clues and conflicts still quote the entries as they were passed in.
 - **A number's unit** is the longest listed one that fits beside it. Only the unit is taken out, and never a digit. It never begins or ends with a dash that stood before the digits. An entry that a candidate reads as it stands has no unit.
 - **An entry comes back as a label** exactly when it's a listed label, alone or with one unit, and no candidate reads it as a number, with or without a unit. The label and the unit that are reported make up the whole entry.
@@ -165,4 +165,5 @@ The proofs stop at four definitions, which are written apart from the reader and
 - That a kept unit gets an extra space only where it would otherwise be misread, and that ordinary units are never refused as misread. The proofs take the list of spacings to try from the code, so they'd miss a mistake in it.
 - Which label and unit are reported where an entry matches several, and that spaces around a usable label don't make it a number.
 - Which flaw is reported for an unusable notation, unit or label, and the wording of messages.
+- That a program that imports the package can be released. [slow/importer.sh](slow/importer.sh) proves, releases and runs each example above, starting with an empty cache. It also tries the first under `must not panic`, `must only panic explicitly`, `must terminate` and `claim never panics`.
 - Size and speed. A million rows, with or without units, kept or not, or a number with three million digits, take seconds. Weighing 600 candidates together takes about as long as trying each by itself, and a batch with 200,000 labels about as long as its rows do ten labels at a time.

@@ -3,8 +3,8 @@
 import ./cell { Cell }
 import ./grammar { chars_of, is_usable }
 import ./keeping {
-  Placement, is_kept_outcome_of, is_misread, is_plain_outcome_of, kept_spelling, placement_in,
-  reads_as, spelling_with,
+  Placement, is_kept_outcome_of, is_kept_rewriting, is_misread, is_plain_outcome_of, kept_spelling,
+  placement_in, reads_as, spelling_with,
 }
 import ./notation { Notation }
 import ./number { Number, parse, sign_is_outside_numerals }
@@ -56,7 +56,16 @@ pub fn with_unit(
       :converted(text_with(text, kept, units, target) else fail Misread { unit: listed })
     :ambiguous(readings) => {
       var written = List<Reading>()
+      spec placement = kept.placement()
       for reading in readings {
+        // Without this, the claim needs the longer search, and no importer can be released.
+        invariant if is_plain_outcome_of(outcome, cell, survivors, target) {
+          every at, done in written {
+            done.notation == survivors[at].name
+              and is_kept_rewriting(cell.bare, survivors[at], done.text, placement, units, target)
+          }
+        }
+
         text = text_with(reading.text, kept, units, target) else fail Misread { unit: listed }
         written.push(Reading { ..reading, text })
       }
