@@ -1,7 +1,7 @@
 # Notes
 
 ## Open questions
-- Should a direction mark inside a listed unit make an entry unreadable, when what follows it is a dash? With "€" and "€-" listed, "5 €-" is five, but "5 €\u{200e}-", which looks the same, is minus five. The rules for direction marks only cover a decimal mark, or a dash after a period, and every other answer has to stay, so it's read as minus five.
+None.
 
 ## Rules that must always hold
 1. No digit of mine is lost, added, changed or moved across the decimal mark, however long the number is. Trailing zeros count.
@@ -36,7 +36,7 @@
 - Messages show units and labels as they do entries.
 - A unit can't part the digits from their decimal mark, or split one side of a sign, so ".$5", "5$." and "5 C$R" are unreadable.
 - A unit fits if it's in one of its places, and leaves just one of a candidate's signs around the number. The longest is taken even if the number is then unreadable. So where group marks are required, with "S/" and "S/." listed, "S/.5000" is unreadable and isn't 0.5.
-- A unit's length is counted in characters, without the spaces and direction marks around it. Of equally long units, or of labels that differ only in those, the first listed is taken. Spaces inside a unit or a label have to match exactly.
+- A unit's length is counted in characters, without the spaces and direction marks around it. Of equally long units, or of labels that differ only in those, the first listed is taken. Spaces inside a label have to match exactly.
 - A letter of any script counts at the end of a unit, with any accents or vowel signs on it, so with only "रु" listed, "रु.५००" is unreadable. A space or a sign between the unit and the decimal mark lifts that rule, so "Rs .50" and "Rs-.50" are read.
 - An entry that is a label by itself has no unit, even if it's also another label with one.
 - An entry that a candidate reads as it stands has no unit. So the unit "R" never comes out of a custom sign "CR", and with a custom sign "-$", "-$5" has no unit.

@@ -106,6 +106,8 @@ Both match exactly, case included, apart from the spaces and direction marks aro
 
 **After the digits, a unit that ends in a period doesn't fit if a dash follows it directly.** So with only `Fr.` listed, the whole price `5 Fr.-` is unreadable, as `5.-` is. Direction marks between them make no difference, and a byte order mark counts as one. A space does, so `5 Fr. -` is minus five.
 
+**The characters inside a unit have to match exactly,** including spaces and invisible ones. With `€` and `€-` listed, `5 €-` is five. But `5 €\u{200e}-`, which looks the same, is minus five with the unit `€`.
+
 **`Fr. -.50` and `-,50` are read as negative,** though a price list may mean fifty cents by them.
 
 - **A number may carry one unit,** before or after its digits, and inside or outside its sign, as in `-$5`, `$-5`, `(5 €)` and `(5) €`. It's never scaled, so `8.50%` gives `8.50`.

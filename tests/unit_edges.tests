@@ -74,6 +74,11 @@ test "a debt isn't written like a whole price" {
     == ["5 Fr. -", "5 €-"]
 }
 
+test "a unit doesn't match with an invisible mark inside it" {
+  expect amounts(["5 €-", "5 €\u{200e}-"], both, each(["€", "€-"], ["€-", "€"]))
+    == [("5", "€-"), ("-5", "€")]
+}
+
 const spellings: List<Text> = ["Rs", "Rs.", "S/", "S/.", "$"]
 
 test "an invisible mark doesn't turn a unit's period into a decimal mark" {
