@@ -5,7 +5,7 @@ A Stet package that rewrites numbers from one regional notation to another. It w
 An imported column says `1.234`, and only its neighbors show whether that's about one or about a thousand. You pass in the column and some candidate notations. Each candidate that an entry contradicts is ruled out, and an entry is converted only if all the survivors agree on it. Numbers stay as digits throughout, so they can be any length, nothing is rounded, and `1.50` keeps its zero.
 
 ## Using it
-In your project, run `stet add DIR local/digit_detective`, where DIR is this folder. Your first `stet prove` or `stet release` then takes a minute or two, since it proves many of the package's claims again.
+In your project, run `stet add DIR local/digit_detective`, where DIR is this folder. On a new machine, that takes a minute or so. So does your first `stet prove` or `stet release`, which proves many of the package's claims again.
 
 ```stet
 import local/digit_detective { rewrite }
