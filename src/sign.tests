@@ -1,3 +1,5 @@
+import ../tests/helpers { dashes }
+
 test "both sides of a sign have to match" {
   expect parentheses.matches(['('], [')'])
   expect not parentheses.matches(['('], [])
@@ -28,6 +30,5 @@ test "of all Unicode, only white space, direction marks and the byte order mark 
 }
 
 test "of all Unicode, only these are dashes" {
-  expect Text.from_chars(chars_where(is_dash))
-    == "-\u{2010}\u{2011}\u{2012}\u{2013}\u{2014}\u{2015}\u{2212}\u{fe58}\u{fe63}\u{ff0d}"
+  expect Text.from_chars(chars_where(is_dash)) == dashes
 }

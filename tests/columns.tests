@@ -6,8 +6,7 @@ import ../digit_detective {
 import ../notations {
   Notation, Sign, arabic, english, french, german, indian, plain, swiss, unsigned,
 }
-
-const both: List<Notation> = [english, german]
+import ./helpers { both }
 
 test "a number is converted without its unit, and is never scaled" {
   report = rewrite(["5", "$5", "$6", "US$7", "8.50%"], both, plain, units: ["$", "US$", "%"])

@@ -6,16 +6,30 @@ import ../notations {
   Grouping, Notation, Sign, common, english, french, german, lakhs, myriads, parentheses, plain,
   thousands,
 }
+import ./helpers { dashes }
 import ./model { model_cell, model_value }
 
-fn expect_agreement(notation: Notation, alphabet: Str, max_size: Int) {
+// Every text that's made of at most this many of the pieces.
+fn texts_from(pieces: [Str], max_pieces: Int) -> List<Text> {
   var texts: List<Text> = [""]
-  for _ in 0..max_size {
-    texts = texts.flat_map(text => alphabet.char_list().map(char => "{text}{char}"))
-    for text in texts {
-      if text.is_blank() { continue }
-      expect (text, value_of(text, notation)) == (text, model_value(text, notation))
-    }
+  for _ in 0..max_pieces {
+    texts = texts.flat_map(text => pieces.map(piece => "{text}{piece}")) + [""]
+  }
+
+  texts
+}
+
+expect texts_from(["a", "bc"], 2).sorted() == ["", "a", "aa", "abc", "bc", "bca", "bcbc"]
+
+// Every text of at most this many of the alphabet's characters, apart from the blank ones.
+fn entries_from(alphabet: Str, max_size: Int) -> List<Text> {
+  pieces = alphabet.char_list().map(char => "{char}")
+  texts_from(pieces, max_size).filter(text => not text.is_blank())
+}
+
+fn expect_agreement(notation: Notation, alphabet: Str, max_size: Int) {
+  for text in entries_from(alphabet, max_size) {
+    expect (text, value_of(text, notation)) == (text, model_value(text, notation))
   }
 }
 
@@ -37,14 +51,9 @@ test "every arrangement of units and labels among signs, marks and spaces" {
   units: List<Text> = ["$", "k", "k.", "k$", "-$", "k-"]
   labels: List<Text> = ["-", "1.1.1"]
   (notation, alphabet) = each((english, "1.- $k"), (english, "1()k."), (french, "1, $k"))
-  var texts: List<Text> = [""]
-  for _ in 0..6 {
-    texts = texts.flat_map(text => alphabet.char_list().map(char => "{text}{char}"))
-    for text in texts {
-      if text.is_blank() { continue }
-      expect (text, cell_of(text, units, labels, notation))
-        == (text, model_cell(text, units, labels, notation))
-    }
+  for text in entries_from(alphabet, 6) {
+    expect (text, cell_of(text, units, labels, notation))
+      == (text, model_cell(text, units, labels, notation))
   }
 }
 
@@ -52,15 +61,10 @@ test "every arrangement of units and labels among signs, marks and spaces" {
 test "every short entry that's written with its unit reads back as the same number and unit" {
   units: List<Text> = each(["$", "k"], ["$", "k", "k.", "$,", "-$", "k)"])
   target = each(english, Notation { ..french, negatives: [parentheses] })
-  var texts: List<Text> = [""]
-  for _ in 0..5 {
-    texts = texts.flat_map(text => "1.+- $k".char_list().map(char => "{text}{char}"))
-    for text in texts {
-      expected = cell_of(text, units, [], english) else continue
-      if text.is_blank() { continue }
-      written = rewrite([text], [english], target, units, keep_units: true).texts()[0]
-      expect (text, model_cell(written, units, [], target)) == (text, expected)
-    }
+  for text in entries_from("1.+- $k", 5) {
+    expected = cell_of(text, units, [], english) else continue
+    written = rewrite([text], [english], target, units, keep_units: true).texts()[0]
+    expect (text, model_cell(written, units, [], target)) == (text, expected)
   }
 }
 
@@ -128,8 +132,6 @@ fn bare_five_in(sign: Sign, notation: Notation) -> Text? {
   value_of(entry, Notation { ..notation, positives: [Sign {}], negatives: [sign] })
 }
 
-const dashes = "-\u{2010}\u{2011}\u{2012}\u{2013}\u{2014}\u{2015}\u{2212}\u{fe58}\u{fe63}\u{ff0d}"
-
 test "a bare decimal mark is read inside any sign that ends without a dash" (sign: Sign) {
   notation = Notation { ..english, positives: [Sign {}], negatives: [sign] }
   if notation.flaw() is not none or sign.after.chars.any(char => dashes.chars.has(char)) { return }
@@ -146,16 +148,6 @@ test "no dash that stands for no cents makes a price negative" {
   dash = each(dashes.char_list())
   sign = Sign { before: each("", "CHF "), after: each("{dash}", " {dash}", "{dash} €") }
   expect bare_five_in(sign, each(english, french)) is none
-}
-
-// Every text that's made of at most this many of the pieces.
-fn texts_from(pieces: [Str], max_pieces: Int) -> List<Text> {
-  var texts: List<Text> = [""]
-  for _ in 0..max_pieces {
-    texts = texts.flat_map(text => pieces.map(piece => "{text}{piece}")) + [""]
-  }
-
-  texts
 }
 
 // Whether the text's only dash is seen straight after a period, somewhere past its digits.

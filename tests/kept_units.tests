@@ -4,8 +4,7 @@ import ../digit_detective { Ambiguity, MixedUnits, Reading, Report, UnitUse, rew
 import ../notations {
   Notation, Sign, arabic, common, english, french, german, indian, minus, parentheses, swiss,
 }
-
-const both: List<Notation> = [english, german]
+import ./helpers { both }
 
 fn kept(
   entry: Str,

@@ -2,8 +2,7 @@
 
 import ../digit_detective { rewrite }
 import ../notations { Notation, Sign, english, german, swiss, trailing_minus }
-
-const both: List<Notation> = [english, german]
+import ./helpers { both, dashes }
 
 // Returns each entry's number in English, and its unit.
 fn amounts(entries: [Str], candidates: [Notation], units: [Str]) -> List<(Text, Text?)> {
@@ -33,8 +32,6 @@ test "a unit that begins with a dash doesn't turn a debt into a credit" {
   expect amounts(["-$7.50", "$5", "500/-"], both, ["$", "-$", "/-"])
     == [("-7.50", "$"), ("5", "$"), ("500", "/-")]
 }
-
-const dashes = "-\u{2010}\u{2011}\u{2012}\u{2013}\u{2014}\u{2015}\u{2212}\u{fe58}\u{fe63}\u{ff0d}"
 
 test "a unit with any dash at either end fits only after the digits" {
   dash = each(dashes.char_list())
