@@ -2,7 +2,7 @@ import ./notations {
   DigitSet, Grouping, Sign, common, english, german, indian, minus, parentheses, plain,
 }
 
-fn survivors_of(entries: [Str], candidates: [Notation]) -> List<Text> {
+fn survivor_names(entries: [Str], candidates: [Notation]) -> List<Text> {
   rewrite(entries, candidates, plain).survivors.map(survivor => survivor.name)
 }
 
@@ -29,8 +29,8 @@ test "without such a neighbor, only the entries in doubt are left unconverted" {
 }
 
 test "digit sets, grouping patterns and signs are all evidence" {
-  expect survivors_of(["۱۲"], common) == ["Persian"]
-  expect survivors_of(["1,23,456"], common) == ["Indian"]
+  expect survivor_names(["۱۲"], common) == ["Persian"]
+  expect survivor_names(["1,23,456"], common) == ["Indian"]
 
   ledger = Notation { ..english, name: "ledger", negatives: [parentheses] }
   bank = Notation {
@@ -40,9 +40,9 @@ test "digit sets, grouping patterns and signs are all evidence" {
     grouping: Grouping { is_required: true },
   }
 
-  expect survivors_of(["1.234", "(5)"], [ledger, bank]) == ["ledger"]
-  expect survivors_of(["1.234", "-5"], [ledger, bank]) == ["bank"]
-  expect survivors_of(["1.234", "5000"], [ledger, bank]) == ["ledger"]
+  expect survivor_names(["1.234", "(5)"], [ledger, bank]) == ["ledger"]
+  expect survivor_names(["1.234", "-5"], [ledger, bank]) == ["bank"]
+  expect survivor_names(["1.234", "5000"], [ledger, bank]) == ["ledger"]
 }
 
 test "a batch from any region is recognized among the common notations" {
@@ -58,7 +58,7 @@ test "a batch from any region is recognized among the common notations" {
     ("\u{200f}-١٬٢٣٤٬٥٦٧٫٨٠", "Arabic"),
     ("\u{200f}-۱٬۲۳۴٬۵۶۷٫۸۰", "Persian"),
   )
-  expect survivors_of([entry], common) == [region]
+  expect survivor_names([entry], common) == [region]
   expect rewrite([entry], common, plain).texts() == ["-1234567.80"]
 }
 

@@ -27,17 +27,19 @@ const fractions: List<Text> = ["", ".5", ".230", ".000", ".12345678900"]
 type Pick = Size where it < pool.size
 type Whole = Size where it < wholes.size
 type Fraction = Size where it < fractions.size
-type Cell = number(Bool, Whole, Fraction) | empty
 
-// A cell that doesn't belong in its batch.
-type Stray = foreign(Pick, Cell) | junk
+// What an entry says, before it's written in any notation.
+type Figure = number(Bool, Whole, Fraction) | empty
+
+// An entry that doesn't belong in its batch.
+type Stray = foreign(Pick, Figure) | junk
 
 fn text_in(notation: Notation, value: Str) -> Text {
   rewrite([value], [plain], notation).texts()[0]
 }
 
-fn cell_in(notation: Notation, cell: Cell) -> Text {
-  :number(is_negative, whole, fraction) = cell else return ""
+fn entry_in(notation: Notation, figure: Figure) -> Text {
+  :number(is_negative, whole, fraction) = figure else return ""
   value = "{if is_negative { "-" } else { "" }}{wholes[whole]}{fractions[fraction]}"
   text = text_in(notation, value)
   expect model_value(text, notation) == value
@@ -48,7 +50,7 @@ fn is_against(entry: Str, notation: Notation) -> Bool {
   entry != "" and model_value(entry, notation) is none
 }
 
-fn survivors_of(entries: [Str], candidates: [Notation]) -> List<Notation> {
+fn model_survivors(entries: [Str], candidates: [Notation]) -> List<Notation> {
   candidates.filter(candidate => entries.all(entry => not is_against(entry, candidate)))
 }
 
@@ -68,19 +70,19 @@ fn outcome_of(entry: Str, survivors: [Notation], target: Notation) -> Outcome {
 // The clues leave just these survivors, and would leave more without any one of them.
 fn expect_decisive(clues: [Clue], entries: [Str], candidates: [Notation], survivors: [Notation]) {
   texts = clues.map(clue => clue.text)
-  expect survivors_of(texts, candidates) == survivors
+  expect model_survivors(texts, candidates) == survivors
   expect clues.map(clue => clue.index).is_sorted()
   for at, clue in clues {
     expect entries[clue.index] == clue.text
     expect clue.rules_out == candidates.filter(candidate => is_against(clue.text, candidate))
-    expect survivors_of(texts[..at] + texts[at + 1..], candidates).size > survivors.size
+    expect model_survivors(texts[..at] + texts[at + 1..], candidates).size > survivors.size
   }
 }
 
 fn expect_explained(conflict: Conflict, entries: [Str], candidates: [Notation]) {
   var unreadable = List<Entry>(), outliers = List<Entry>()
   for index, text in entries {
-    if survivors_of([text], candidates).is_empty() {
+    if model_survivors([text], candidates).is_empty() {
       unreadable.push(Entry { index, text })
     } else if is_against(text, conflict.closest) {
       outliers.push(Entry { index, text })
@@ -98,7 +100,7 @@ fn expect_explained(conflict: Conflict, entries: [Str], candidates: [Notation]) 
 }
 
 fn expect_as_modeled(entries: [Str], candidates: [Notation], target: Notation) {
-  survivors = survivors_of(entries, candidates)
+  survivors = model_survivors(entries, candidates)
   report = rewrite(entries, candidates, target) catch :conflict(conflict) {
     expect survivors.is_empty()
     expect_explained(conflict, entries, candidates)
@@ -111,12 +113,12 @@ fn expect_as_modeled(entries: [Str], candidates: [Notation], target: Notation) {
 }
 
 test "a batch that's in one of the candidates" (
-  cells: List<Cell>,
+  figures: List<Figure>,
   source: Pick,
   others: List<Pick>,
   target: Pick,
 ) {
-  entries = cells.map(cell => cell_in(pool[source], cell))
+  entries = figures.map(figure => entry_in(pool[source], figure))
   expect_as_modeled(entries, (others + [source]).map(pick => pool[pick]), pool[target])
 }
 
@@ -126,8 +128,8 @@ test "a batch of mixed notations and junk" (
   others: List<Pick>,
   target: Pick,
 ) {
-  entries = strays.map(stray => if stray is :foreign(pick, cell) {
-    cell_in(pool[pick], cell)
+  entries = strays.map(stray => if stray is :foreign(pick, figure) {
+    entry_in(pool[pick], figure)
   } else {
     "N/A"
   })
@@ -141,7 +143,7 @@ const labels: List<Text> = ["-", " Q1 2024", "1.2.3", "n,a"]
 type UnitPick = Size where it < units.size
 type LabelPick = Size where it < labels.size
 type Place = first | before_digits | after_digits | last
-type Content = native(Cell) | stray(Stray) | label(LabelPick)
+type Content = native(Figure) | stray(Stray) | label(LabelPick)
 data Row { content: Content, unit: UnitPick?, place: Place, has_space: Bool }
 
 // An entry, and what's left of it when it's cleaned by hand. `before` and `after` go around
@@ -150,15 +152,15 @@ data Sample { entry: Text, cleaned: Text, unit: Text? = none, before: Text = "",
 
 fn sample_of(row: Row, source: Notation, candidates: [Notation]) -> Sample {
   text: Text = match row.content {
-    :native(cell) => cell_in(source, cell)
-    :stray(:foreign(pick, cell)) => cell_in(pool[pick], cell)
+    :native(figure) => entry_in(source, figure)
+    :stray(:foreign(pick, figure)) => entry_in(pool[pick], figure)
     :stray(:junk) => "N/A"
     :label(pick) => labels[pick]
   }
 
   cleaned: Text = if row.content is :label(_) { "" } else { text }
   pick = row.unit else return Sample { entry: text, cleaned }
-  if text == "" or survivors_of([cleaned], candidates).is_empty() {
+  if text == "" or model_survivors([cleaned], candidates).is_empty() {
     return Sample { entry: text, cleaned }
   }
 

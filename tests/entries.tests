@@ -7,7 +7,7 @@ import ../notations {
   thousands,
 }
 import ./helpers { dashes }
-import ./model { model_cell, model_value }
+import ./model { model_value_and_unit, model_value }
 
 // Every text that's made of at most this many of the pieces.
 fn texts_from(pieces: [Str], max_pieces: Int) -> List<Text> {
@@ -42,7 +42,7 @@ test "every arrangement of signs and spaces" {
   expect_agreement(each(english, french), "1.,+-() ", 5)
 }
 
-fn cell_of(entry: Str, units: [Str], labels: [Str], notation: Notation) -> (Text, Text?)? {
+fn value_and_unit(entry: Str, units: [Str], labels: [Str], notation: Notation) -> (Text, Text?)? {
   report = rewrite([entry], [notation], plain, units, labels) catch :conflict(_) { return none }
   (report.texts()[0], report.units[0])
 }
@@ -52,8 +52,8 @@ test "every arrangement of units and labels among signs, marks and spaces" {
   labels: List<Text> = ["-", "1.1.1"]
   (notation, alphabet) = each((english, "1.- $k"), (english, "1()k."), (french, "1, $k"))
   for text in entries_from(alphabet, 6) {
-    expect (text, cell_of(text, units, labels, notation))
-      == (text, model_cell(text, units, labels, notation))
+    expect (text, value_and_unit(text, units, labels, notation))
+      == (text, model_value_and_unit(text, units, labels, notation))
   }
 }
 
@@ -62,9 +62,9 @@ test "every short entry that's written with its unit reads back as the same numb
   units: List<Text> = each(["$", "k"], ["$", "k", "k.", "$,", "-$", "k)"])
   target = each(english, Notation { ..french, negatives: [parentheses] })
   for text in entries_from("1.+- $k", 5) {
-    expected = cell_of(text, units, [], english) else continue
+    expected = value_and_unit(text, units, [], english) else continue
     written = rewrite([text], [english], target, units, keep_units: true).texts()[0]
-    expect (text, model_cell(written, units, [], target)) == (text, expected)
+    expect (text, model_value_and_unit(written, units, [], target)) == (text, expected)
   }
 }
 
@@ -162,7 +162,7 @@ test "no short text that looks like a whole price is read or written as a debt" 
   notation = Notation { ..base, negatives: [Sign { after: dash }, Sign { before: dash }] }
   for text in texts_from(["5", ".", dash, " ", "\u{200e}", "k", "$"], 5) {
     if not text.has('5') { continue }
-    (value, _) = cell_of(text, units, [], notation) else continue
+    (value, _) = value_and_unit(text, units, [], notation) else continue
     if not value.starts_with("-") { continue }
     written = rewrite([text], [notation], notation, units, keep_units: true).texts()[0]
     expect [text, written].filter(debt => looks_like_a_whole_price(debt, dash)) == []
@@ -175,7 +175,8 @@ test "direction marks never make a short text read as another amount than it loo
   for text in texts_from(["500", ".", ",", "-", "\u{200e}", "k", "$"], 5) {
     seen = text.replace("\u{200e}", "")
     if seen == text { continue }
-    (value, _) = cell_of(text, units, [], notation) else continue
-    expect (text, cell_of(seen, units, [], notation).map(cell => cell.0)) == (text, some(value))
+    (value, _) = value_and_unit(text, units, [], notation) else continue
+    expect (text, value_and_unit(seen, units, [], notation).map(found => found.0))
+      == (text, some(value))
   }
 }

@@ -55,7 +55,12 @@ fn is_whole(whole: Str, notation: Notation) -> Bool {
 }
 
 // Returns the entry's value or its label, and its unit, or none if the entry is unreadable.
-pub fn model_cell(entry: Str, units: [Str], labels: [Str], notation: Notation) -> (Text, Text?)? {
+pub fn model_value_and_unit(
+  entry: Str,
+  units: [Str],
+  labels: [Str],
+  notation: Notation,
+) -> (Text, Text?)? {
   text = unicode.trim(entry)
   if labels.has(text) { return (text, none) }
   if model_value(text, notation) is some(value) { return (value, none) }
