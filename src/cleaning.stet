@@ -58,10 +58,6 @@ pub spec fn keeps_minus(cell: Cell, candidates: [Notation]) -> Bool {
   not (is_before_a_digit and has_outer_dash(unit))
 }
 
-pub spec fn has_outer_dash(unit: [Char]) -> Bool {
-  unit.size > 0 and (is_dash(unit[0]) or is_dash(unit[unit.size - 1]))
-}
-
 pub spec fn is_untouched(cell: Cell, entry: Str) -> Bool {
   cell.bare == entry and cell.unit is none and cell.label is none
 }
@@ -157,17 +153,17 @@ pub spec fn has_either_sign(notation: Notation, text: [Char]) -> Bool {
   has_sign(notation, text, notation.positives) or has_sign(notation, text, notation.negatives)
 }
 
+// A unit stands before the digits or after them. There are four exceptions, and in each of them,
+// taking the unit out could change the amount.
 pub spec fn is_placed_well(notation: Notation, lead: [Char], unit: [Char], trail: [Char]) -> Bool {
   opaque
 
-  mark_count = trail.find_where(char => not is_direction_mark(char)) else trail.size
-  is_like_a_price = unit.last() == '.' and trail.get(mark_count) is some(next) and is_dash(next)
-  is_like_an_abbreviation = trail.first() == notation.decimal_mark and has_last_letter(unit)
-  has_hidden_gap = mark_count > 0 and trail.get(mark_count) == notation.decimal_mark
   fits_before = is_before_digits(notation, lead, trail) and not has_outer_dash(unit)
-  fits_after = is_after_digits(notation, lead, trail) and not is_like_a_price
+  fits_after = is_after_digits(notation, lead, trail) and not is_like_a_whole_price(unit, trail)
 
-  (fits_before or fits_after) and not is_like_an_abbreviation and not has_hidden_gap
+  (fits_before or fits_after)
+    and not is_like_an_abbreviation(notation, unit, trail)
+    and not has_hidden_gap(notation, trail)
 }
 
 // Whether a unit between these is first in its entry, or just before the first numeral.
@@ -188,6 +184,34 @@ pub spec fn is_after_digits(notation: Notation, lead: [Char], trail: [Char]) -> 
     or (has_no_numeral(notation, trail)
       and before.size > 0
       and is_numeral(notation, before[before.size - 1]))
+}
+
+// Before the digits, a dash at either end of a unit may be a minus, as in "Fr.-5" or "-$5".
+pub spec fn has_outer_dash(unit: [Char]) -> Bool {
+  unit.size > 0 and (is_dash(unit[0]) or is_dash(unit[unit.size - 1]))
+}
+
+// The dash in "5 Fr.-" stands for no cents, as it does in "5.-". Without "Fr." it would be a minus.
+spec fn is_like_a_whole_price(unit: [Char], trail: [Char]) -> Bool {
+  unit.last() == '.' and trail.get(hidden_gap_size(trail)) is some(next) and is_dash(next)
+}
+
+// The period in "Rs.500" more likely belongs to a spelling of the unit that wasn't listed, and
+// taking out "Rs" would turn five hundred into a half.
+spec fn is_like_an_abbreviation(notation: Notation, unit: [Char], trail: [Char]) -> Bool {
+  trail.first() == notation.decimal_mark and has_last_letter(unit)
+}
+
+// A direction mark before that period can't be seen, but would keep even a listed "Rs." from
+// matching. So no unit fits if only direction marks part it from a decimal mark.
+spec fn has_hidden_gap(notation: Notation, trail: [Char]) -> Bool {
+  gap_size = hidden_gap_size(trail)
+  gap_size > 0 and trail.get(gap_size) == notation.decimal_mark
+}
+
+// The number of direction marks that the trail begins with.
+spec fn hidden_gap_size(trail: [Char]) -> Int {
+  trail.find_where(char => not is_direction_mark(char)) else trail.size
 }
 
 pub spec fn has_last_letter(unit: [Char]) -> Bool {

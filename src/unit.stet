@@ -96,23 +96,13 @@ fn fits(lead: [Char], unit: [Char], trail: [Char], candidates: [Notation]) -> Bo
     )
 }
 
+// A unit stands on one side of the digits, unless taking it out there could change the amount.
+// `is_placed_well` gives the reason for each exception.
 fn is_in_place(notation: Notation, lead: [Char], unit: [Char], trail: [Char]) -> Bool {
   claim result == is_placed_well(notation, lead, unit, trail)
 
-  // The period in "Rs.500" more likely belongs to a spelling of the unit that wasn't listed.
-  if trail.first() == notation.decimal_mark and ends_in_letter(unit) { return false }
-
-  // Direction marks before that period would hide even a spelling that was.
-  next = first_seen(trail)
-  if next == notation.decimal_mark and trail.first() != next { return false }
-
   side = side_of_digits(notation, lead, trail) else return false
-  match side {
-    // The dash in "Fr.-5" or "-$5" is a minus.
-    :before => not begins_or_ends_with_dash(unit)
-    // The one in "5 Fr.-" stands for no cents, as it does in "5.-".
-    :after => not (unit.last() == '.' and next is some(char) and is_dash(char))
-  }
+  not risks_false_fraction(notation, unit, trail) and not risks_wrong_sign(side, unit, trail)
 }
 
 type Side = before | after
@@ -138,7 +128,24 @@ fn side_of_digits(notation: Notation, lead: [Char], trail: [Char]) -> Side? {
   none
 }
 
-fn first_seen(text: [Char]) -> Char? { try text.first_where(char => not is_direction_mark(char)) }
+// Whether the decimal mark after the unit may really be part of it, as in "Rs.500".
+fn risks_false_fraction(notation: Notation, unit: [Char], trail: [Char]) -> Bool {
+  if trail.first() == notation.decimal_mark { return ends_in_letter(unit) }
+  first_past_direction_marks(trail) == notation.decimal_mark
+}
+
+// Whether the unit may hold a minus, as in "Fr.-5", or leave a dash that isn't one, as in "5 Fr.-".
+fn risks_wrong_sign(side: Side, unit: [Char], trail: [Char]) -> Bool {
+  match side {
+    :before => begins_or_ends_with_dash(unit)
+    :after =>
+      unit.last() == '.' and first_past_direction_marks(trail) is some(next) and is_dash(next)
+  }
+}
+
+fn first_past_direction_marks(text: [Char]) -> Char? {
+  try text.first_where(char => not is_direction_mark(char))
+}
 
 fn begins_or_ends_with_dash(unit: [Char]) -> Bool {
   (unit.first() is some(first) and is_dash(first)) or (unit.last() is some(last) and is_dash(last))
