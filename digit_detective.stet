@@ -9,7 +9,7 @@ must terminate
 must be proved
 
 import ./notations { Flaw, Notation }
-import ./src/cell { Cell, bare_texts, cells_of, label_flaw }
+import ./src/cell { bare_texts, cells_of, label_flaw }
 import ./src/cleaning { is_usable_label, is_usable_unit, keeps_minus, keeps_number }
 import ./src/conflict { explain, is_explained, is_requoted, leaves_no_candidate, requote_conflict }
 import ./src/evidence { are_decisive, are_requoted, find_clues, is_ruled_out, requote_clues }
@@ -18,7 +18,8 @@ import ./src/keeping { is_kept_outcome_of, is_misread, is_plain_outcome_of, is_r
 import ./src/kept_unit { with_unit }
 import ./src/quote { quoted, quoted_at }
 import ./src/reading { convert, is_outcome_of }
-import ./src/term { Term, terms_of }
+import ./src/term { terms_of }
+import ./src/types { Cell, Term }
 import ./src/unit { unit_flaw }
 import ./src/value { could_be_in, is_rewriting }
 
@@ -26,8 +27,8 @@ pub type Clue = evidence.Clue
 pub type Conflict = conflict.Conflict
 pub type Entry = conflict.Entry
 pub type LabelFlaw = cell.LabelFlaw
-pub type Outcome = reading.Outcome
-pub type Reading = reading.Reading
+pub type Outcome = types.Outcome
+pub type Reading = types.Reading
 pub type UnitFlaw = unit.UnitFlaw
 
 pub data Report {

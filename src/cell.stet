@@ -4,20 +4,17 @@
 part proofs/cell
 
 import ./cleaning {
-  first_fit, fits_at, has_outer_dash, is_placed_well, hold_no_digit, is_amount, is_cell_of,
-  is_cell_of_amount, is_cell_of_label, is_label, is_number_in_any, is_pair, is_untouched,
+  first_fit, fits_at, has_outer_dash, hold_no_digit, is_amount, is_cell_of, is_cell_of_amount,
+  is_cell_of_label, is_label, is_number_in_any, is_pair, is_placed_well, is_untouched,
   is_usable_label, keeps_minus, keeps_number, rest_without, trimmed,
 }
 import ./grammar { chars_of, has_no_numeral, is_digit, is_number, is_usable }
 import ./notation { Notation }
 import ./number { number_is_signed, parse }
 import ./reading { joined }
-import ./term { Term, TermIndex, are_as_listed, trim }
+import ./term { TermIndex, are_as_listed, trim }
+import ./types { Cell, Term }
 import ./unit { split_unit }
-
-// `bare` is all that the notations get to see: a number without its unit, nothing for a label, and
-// any other entry as it stands. `unit_start` counts the characters before a number's unit.
-pub data Cell { bare: Text, unit: Text? = none, unit_start: Size = 0, label: Text? = none }
 
 pub fn cells_of(
   entries: [Str],

@@ -5,11 +5,10 @@
 // `is_direction_mark`, `is_combining` and `unicode.is_letter`, which are lists of characters.
 
 import unicode
-import ./cell { Cell }
 import ./grammar { chars_of, has_no_numeral, has_sign, is_digit, is_number, is_numeral, visible }
 import ./notation { Notation }
 import ./sign { is_dash, is_direction_mark, is_padding }
-import ./term { Term }
+import ./types { Cell, Term }
 import ./unit { is_combining }
 
 // Whether the cell has the entry's unit and label, and just what's left without them.

@@ -3,12 +3,11 @@
 part proofs/conflict
 
 import ./evidence {
-  Clue, are_decisive, are_requoted, find_clues, is_accurate, is_contradicted, is_ruled_out,
-  requote_clues,
+  Clue, are_decisive, are_requoted, find_clues, is_contradicted, is_ruled_out, requote_clues,
 }
 import ./grammar { is_usable }
 import ./notation { Notation }
-import ./quote { quoted_at }
+import ./quote { quoted, quoted_at }
 import ./reading { contradicts }
 import ./value { could_be_in, is_against }
 

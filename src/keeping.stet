@@ -2,13 +2,11 @@
 //
 // It mustn't call the code that it judges. It only shares the table of spacings.
 
-import ./cell { Cell }
 import ./cleaning { is_longest_to_fit, rest_without, trimmed }
 import ./grammar { chars_of, is_digit, is_number }
-import ./kept_unit { Spacing }
 import ./notation { Notation }
-import ./reading { Outcome, all_agree, is_outcome_of }
-import ./term { Term }
+import ./reading { all_agree, is_outcome_of }
+import ./types { Cell, Outcome, Spacing, Term }
 import ./value { Value, first_sign, fraction_spelling, is_only_padding, meaning, whole_spelling }
 
 pub spec data Placement { unit: List<Char>, is_before: Bool, has_space: Bool }

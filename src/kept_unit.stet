@@ -1,6 +1,5 @@
 // Writes an entry's unit back beside its rewritten number.
 
-import ./cell { Cell }
 import ./grammar { chars_of, is_usable }
 import ./keeping {
   Placement, is_kept_outcome_of, is_kept_rewriting, is_misread, is_plain_outcome_of, kept_spelling,
@@ -8,24 +7,17 @@ import ./keeping {
 }
 import ./notation { Notation }
 import ./number { Number, parse, sign_is_outside_numerals }
-import ./reading { Outcome, Reading, joined }
-import ./term { Term, trim }
+import ./reading { joined }
+import ./term { trim }
+import ./types { Cell, Outcome, Reading, Spacing, Term }
 import ./unit { split_unit }
-import ./value { Value, meaning, spelling }
+import ./value { meaning, spelling }
 
 // A unit as it's written, which side of the digits it was on, and whether a space parted them.
 data KeptUnit { chars: List<Char>, is_before: Bool, has_space: Bool }
 
 spec fn KeptUnit.placement(self) -> Placement {
   Placement { unit: @chars, is_before: @is_before, has_space: @has_space }
-}
-
-// Where spaces may be added to keep a number from being misread, in the order that they're tried.
-pub table Spacing | before_mark: Bool | beside_sign: Bool {
-  tight           | false             | false
-  from_mark       | true              | false
-  from_sign       | false             | true
-  from_both       | true              | true
 }
 
 // A unit, as it was listed, with which a number would be misread however it's spaced.

@@ -4,13 +4,8 @@ import ./grammar { chars_of, is_number, is_usable }
 import ./notation { Notation }
 import ./number { Number, parse, spelling_means_its_value, write }
 import ./sign { is_padding }
+import ./types { Outcome, Reading }
 import ./value { is_against, is_only_padding, is_rewriting, meaning, spelling }
-
-// What an entry would become if it were in the notation with this name.
-pub data Reading { notation: Text, text: Text }
-
-// An ambiguous entry has a reading for each surviving notation. A label is named as it was listed.
-pub type Outcome = converted(Text) | ambiguous(List<Reading>) | blank | label(Text)
 
 pub fn number_in(entry: Str, notation: Notation) -> Number? {
   claim if is_usable(notation) { (result is not none) == is_number(notation, chars_of(entry)) }

@@ -1,11 +1,9 @@
-// A unit or a label that the caller listed.
+// Trims the units and labels that the caller listed, and looks them up.
 
 import ./cleaning { trimmed }
 import ./grammar { chars_of }
 import ./sign { is_padding }
-
-// `listed` is what reports give, and `chars` is what an entry has to match.
-pub data Term { listed: Text, chars: List<Char> }
+import ./types { Term }
 
 pub spec fn are_as_listed(terms: [Term]) -> Bool {
   every term in terms { term.chars == trimmed(chars_of(term.listed)) }

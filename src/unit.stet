@@ -9,7 +9,7 @@ import ./grammar { is_usable }
 import ./notation { Notation }
 import ./number { is_signed }
 import ./sign { is_dash, is_direction_mark, is_padding }
-import ./term { Term }
+import ./types { Side, Term }
 
 pub table UnitFlaw | description: Str {
   blank            | "it's blank"
@@ -104,8 +104,6 @@ fn is_in_place(notation: Notation, lead: [Char], unit: [Char], trail: [Char]) ->
   side = side_of_digits(notation, lead, trail) else return false
   not risks_false_fraction(notation, unit, trail) and not risks_wrong_sign(side, unit, trail)
 }
-
-type Side = before | after
 
 // A unit stands at either end of its entry, or next to the first or the last numeral. Each search
 // goes outward from the unit, which keeps an entry that's full of units from taking quadratic time.
