@@ -10,7 +10,7 @@ import ./cleaning {
 }
 import ./grammar { chars_of, has_no_numeral, is_digit, is_number, is_usable }
 import ./notation { Notation }
-import ./number { number_is_signed, parse }
+import ./number { number_has_either_sign, parse }
 import ./reading { joined }
 import ./term { TermIndex, are_as_listed, trim }
 import ./types { Cell, Term }

@@ -5,7 +5,7 @@
 // `is_direction_mark`, `is_combining` and `unicode.is_letter`, which are lists of characters.
 
 import unicode
-import ./grammar { chars_of, has_no_numeral, has_sign, is_digit, is_number, is_numeral, visible }
+import ./grammar { chars_of, has_no_numeral, has_sign, is_digit, is_number, is_numeral, unpadded }
 import ./notation { Notation }
 import ./sign { is_dash, is_direction_mark, is_padding }
 import ./types { Cell, Term }
@@ -169,7 +169,7 @@ pub spec fn is_placed_well(notation: Notation, lead: [Char], unit: [Char], trail
 pub spec fn is_before_digits(notation: Notation, lead: [Char], trail: [Char]) -> Bool {
   opaque
 
-  (before, after) = (visible(lead), visible(trail))
+  (before, after) = (unpadded(lead), unpadded(trail))
   before.size == 0
     or (has_no_numeral(notation, lead) and after.size > 0 and is_numeral(notation, after[0]))
 }
@@ -178,7 +178,7 @@ pub spec fn is_before_digits(notation: Notation, lead: [Char], trail: [Char]) ->
 pub spec fn is_after_digits(notation: Notation, lead: [Char], trail: [Char]) -> Bool {
   opaque
 
-  (before, after) = (visible(lead), visible(trail))
+  (before, after) = (unpadded(lead), unpadded(trail))
   after.size == 0
     or (has_no_numeral(notation, trail)
       and before.size > 0
@@ -267,8 +267,8 @@ pub spec fn is_usable_unit(unit: [Char], notations: [Notation]) -> Bool {
       and unit != [notation.decimal_mark]
       and notation.group_marks.all(mark => unit != [mark])
       and every sign in notation.positives + notation.negatives {
-        visible(unit) != visible(chars_of(sign.before))
-          and visible(unit) != visible(chars_of(sign.after))
+        unpadded(unit) != unpadded(chars_of(sign.before))
+          and unpadded(unit) != unpadded(chars_of(sign.after))
       }
   }
 }

@@ -132,7 +132,8 @@ pub spec fn has_no_numeral(notation: Notation, text: [Char]) -> Bool {
   every char in text { not is_numeral(notation, char) }
 }
 
-pub spec fn visible(text: [Char]) -> [Char] {
+// The text without its spaces and direction marks, wherever they stand.
+pub spec fn unpadded(text: [Char]) -> [Char] {
   claim result == text.filter(char => not is_padding(char))
 
   text.filter(char => not counts_as_padding(char))
@@ -141,8 +142,8 @@ pub spec fn visible(text: [Char]) -> [Char] {
 // Whether what stands before and after a number is one of these signs, apart from padding.
 pub spec fn is_sign(signs: [Sign], before: [Char], after: [Char]) -> Bool {
   any sign in signs {
-    visible(before) == visible(chars_of(sign.before))
-      and visible(after) == visible(chars_of(sign.after))
+    unpadded(before) == unpadded(chars_of(sign.before))
+      and unpadded(after) == unpadded(chars_of(sign.after))
   }
 }
 

@@ -6,20 +6,21 @@ import ./cleaning { is_longest_to_fit, rest_without, trimmed }
 import ./grammar { chars_of, is_digit, is_number }
 import ./notation { Notation }
 import ./reading { all_agree, is_outcome_of }
-import ./types { Cell, Outcome, Spacing, Term }
+import ./types { Cell, Outcome, Side, Spacing, Term }
 import ./value { Value, first_sign, fraction_spelling, is_only_padding, meaning, whole_spelling }
 
-pub spec data Placement { unit: List<Char>, is_before: Bool, has_space: Bool }
+pub spec data Placement { unit: List<Char>, side: Side, has_space: Bool }
 
 // How the unit stood in the cell's entry, if that's read in the source notation.
 pub spec fn placement_in(cell: Cell, listed: Str, source: Notation) -> Placement {
   opaque
 
   bare = chars_of(cell.bare)
-  is_before = every at, char in bare { at >= cell.unit_start or not is_digit(source, char) }
+  follows_no_digit = every at, char in bare { at >= cell.unit_start or not is_digit(source, char) }
+  side: Side = if follows_no_digit { :before } else { :after }
   has_space = any at, char in bare {
     char.is_space()
-      and if is_before {
+      and if side == :before {
         at >= cell.unit_start and every other in 0..at { not is_digit(source, bare[other]) }
       } else {
         at < cell.unit_start and every other, later in bare {
@@ -28,7 +29,7 @@ pub spec fn placement_in(cell: Cell, listed: Str, source: Notation) -> Placement
       }
   }
 
-  Placement { unit: trimmed(chars_of(listed)), is_before, has_space }
+  Placement { unit: trimmed(chars_of(listed)), side, has_space }
 }
 
 pub spec fn spelling_with(
@@ -41,10 +42,10 @@ pub spec fn spelling_with(
 
   sign = first_sign(target, value)
   numerals = whole_spelling(target, value.whole) + fraction_spelling(target, value.fraction)
-  is_at_mark = placement.is_before and value.whole.size == 0
+  is_at_mark = placement.side == :before and value.whole.size == 0
   inner = gap(placement.has_space or (is_at_mark and spacing.before_mark))
   outer = gap(spacing.beside_sign)
-  inside = if placement.is_before {
+  inside = if placement.side == :before {
     outer + placement.unit + inner + numerals
   } else {
     numerals + inner + placement.unit + outer

@@ -9,15 +9,15 @@ import ./notation { Notation }
 import ./number { Number, parse, sign_is_outside_numerals }
 import ./reading { joined }
 import ./term { trim }
-import ./types { Cell, Outcome, Reading, Spacing, Term }
+import ./types { Cell, Outcome, Reading, Side, Spacing, Term }
 import ./unit { split_unit }
 import ./value { meaning, spelling }
 
 // A unit as it's written, which side of the digits it was on, and whether a space parted them.
-data KeptUnit { chars: List<Char>, is_before: Bool, has_space: Bool }
+data KeptUnit { chars: List<Char>, side: Side, has_space: Bool }
 
 spec fn KeptUnit.placement(self) -> Placement {
-  Placement { unit: @chars, is_before: @is_before, has_space: @has_space }
+  Placement { unit: @chars, side: @side, has_space: @has_space }
 }
 
 // A unit, as it was listed, with which a number would be misread however it's spaced.
@@ -85,7 +85,7 @@ fn unit_to_keep(listed: Str, cell: Cell, source: Notation) -> KeptUnit {
 
   KeptUnit {
     chars: trim(listed.char_list()),
-    is_before: last_digit is none,
+    side: if last_digit is none { :before } else { :after },
     has_space: between.any(char => char.is_space()),
   }
 }
@@ -149,7 +149,7 @@ fn insert_unit(bare: [Char], unit: KeptUnit, spacing: Spacing, target: Notation)
   }
 
   outer = space_if(spacing.beside_sign)
-  if unit.is_before {
+  if unit.side == :before {
     start = bare.find_where(char => target.is_numeral(char)) else bare.size
     is_before_mark = bare.get(start) == target.decimal_mark
     inner = space_if(unit.has_space or (is_before_mark and spacing.before_mark))

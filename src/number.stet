@@ -8,7 +8,7 @@ import ./digits { Digit, DigitSet }
 import ./grammar {
   are_digits, chars_of, has_no_numeral, has_no_repeat, has_parts_at, has_sign, in_groups, is_digit,
   is_fraction, is_grouped, is_like_a_fraction, is_number, is_numeral, is_sign, is_usable,
-  is_whole_part, takes_marks, visible,
+  is_whole_part, takes_marks, unpadded,
 }
 import ./grouping { GroupSize }
 import ./notation { Notation }
@@ -113,8 +113,9 @@ pub fn parse(notation: Notation, text: [Char]) -> Number? {
   number
 }
 
-// Whether what stands around the text's numerals is one of the notation's signs.
-pub fn is_signed(notation: Notation, text: [Char]) -> Bool {
+// Whether what stands around the text's numerals is one of the notation's signs, which may be the
+// empty sign of an unsigned number.
+pub fn matches_a_sign(notation: Notation, text: [Char]) -> Bool {
   claim if is_usable(notation) { result == has_either_sign(notation, text) }
 
   start = text.find_where(char => notation.is_numeral(char)) else return false

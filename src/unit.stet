@@ -7,7 +7,7 @@ import ./cleaning {
 }
 import ./grammar { is_usable }
 import ./notation { Notation }
-import ./number { is_signed }
+import ./number { matches_a_sign }
 import ./sign { is_dash, is_direction_mark, is_padding }
 import ./types { Side, Term }
 
@@ -90,9 +90,9 @@ fn fits(lead: [Char], unit: [Char], trail: [Char], candidates: [Notation]) -> Bo
 
   if not candidates.any(candidate => is_in_place(candidate, lead, unit, trail)) { return false }
   rest = lead + trail
-  candidates.any(candidate => is_signed(candidate, rest))
+  candidates.any(candidate => matches_a_sign(candidate, rest))
     and candidates.all(
-      candidate => is_in_place(candidate, lead, unit, trail) or not is_signed(candidate, rest)
+      candidate => is_in_place(candidate, lead, unit, trail) or not matches_a_sign(candidate, rest)
     )
 }
 

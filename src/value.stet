@@ -2,7 +2,7 @@
 // these. Since neither calls the reader or the writer, a claim about them needs no call to return.
 
 import ./digits { Digit }
-import ./grammar { chars_of, has_sign, in_groups, is_number, takes_marks, visible }
+import ./grammar { chars_of, has_sign, in_groups, is_number, takes_marks, unpadded }
 import ./notation { Notation }
 import ./sign { Sign, unsigned }
 
@@ -15,7 +15,7 @@ pub spec fn is_against(entry: Str, notation: Notation) -> Bool {
   not is_only_padding(entry) and not is_number(notation, chars_of(entry))
 }
 
-pub spec fn is_only_padding(entry: Str) -> Bool { visible(chars_of(entry)).size == 0 }
+pub spec fn is_only_padding(entry: Str) -> Bool { unpadded(chars_of(entry)).size == 0 }
 
 pub spec fn could_be_in(entries: [Str], notation: Notation) -> Bool {
   every entry in entries { not is_against(entry, notation) }

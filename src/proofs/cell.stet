@@ -48,7 +48,7 @@ proof fn dash_fits_after_digits(text: [Char], start: Int, unit: [Char], candidat
       has_no_numeral(candidate, trail)
     }
   } by {
-    number_is_signed(candidate, lead + trail)
+    number_has_either_sign(candidate, lead + trail)
     prove is_placed_well(candidate, lead, unit, trail)
   }
 }

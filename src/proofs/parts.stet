@@ -43,7 +43,7 @@ proof fn search_finds_parts(notation: Notation, text: [Char]) {
   }
 }
 
-pub proof fn number_is_signed(notation: Notation, text: [Char]) {
+pub proof fn number_has_either_sign(notation: Notation, text: [Char]) {
   require is_usable(notation)
 
   claim if is_number(notation, text) { has_either_sign(notation, text) }
@@ -102,5 +102,5 @@ proof fn sign_has_no_numeral(notation: Notation, before: [Char], after: [Char]) 
 
   claim has_no_numeral(notation, before) and has_no_numeral(notation, after)
 
-  prove has_no_numeral(notation, visible(before)) and has_no_numeral(notation, visible(after))
+  prove has_no_numeral(notation, unpadded(before)) and has_no_numeral(notation, unpadded(after))
 }
