@@ -6,7 +6,7 @@ set -eu
 
 scratch=$(mktemp -d)
 trap 'rm -rf "$scratch"' EXIT
-cp -R ./*.stet src "$scratch"
+cp -R ./*.stet src tests "$scratch"
 cd "$scratch"
 
 if ! stet prove > report 2>&1 || grep -q 'longer search' report; then
