@@ -1,15 +1,15 @@
 // Which entries have a unit or are a label, and what's left of them. The claims hold the code to
 // this.
 //
-// It mustn't call the code that it judges. The exceptions are `is_padding`, `is_dash`,
-// `is_direction_mark`, `is_combining` and `unicode.is_letter`, which are lists of characters.
+// It mustn't call the code that it judges.
 
-import unicode
+import ./alphabet {
+  counts_as_combining, counts_as_dash, counts_as_direction_mark, counts_as_letter,
+  counts_as_padding,
+}
 import ./grammar { chars_of, has_no_numeral, has_sign, is_digit, is_number, is_numeral, unpadded }
 import ./notation { Notation }
-import ./sign { is_dash, is_direction_mark, is_padding }
 import ./types { Cell, Term }
-import ./unit { is_combining }
 
 // Whether the cell has the entry's unit and label, and just what's left without them.
 pub spec fn is_cell_of(
@@ -187,12 +187,12 @@ pub spec fn is_after_digits(notation: Notation, lead: [Char], trail: [Char]) -> 
 
 // Before the digits, a dash at either end of a unit may be a minus, as in "Fr.-5" or "-$5".
 pub spec fn has_outer_dash(unit: [Char]) -> Bool {
-  unit.size > 0 and (is_dash(unit[0]) or is_dash(unit[unit.size - 1]))
+  unit.size > 0 and (counts_as_dash(unit[0]) or counts_as_dash(unit[unit.size - 1]))
 }
 
 // The dash in "5 Fr.-" stands for no cents, as it does in "5.-". Without "Fr." it would be a minus.
 spec fn is_like_a_whole_price(unit: [Char], trail: [Char]) -> Bool {
-  unit.last() == '.' and trail.get(hidden_gap_size(trail)) is some(next) and is_dash(next)
+  unit.last() == '.' and trail.get(hidden_gap_size(trail)) is some(next) and counts_as_dash(next)
 }
 
 // The period in "Rs.500" more likely belongs to a spelling of the unit that wasn't listed, and
@@ -210,11 +210,12 @@ spec fn has_hidden_gap(notation: Notation, trail: [Char]) -> Bool {
 
 // The number of direction marks that the trail begins with.
 spec fn hidden_gap_size(trail: [Char]) -> Int {
-  trail.find_where(char => not is_direction_mark(char)) else trail.size
+  trail.find_where(char => not counts_as_direction_mark(char)) else trail.size
 }
 
 pub spec fn has_last_letter(unit: [Char]) -> Bool {
-  unit.find_last_where(char => not is_combining(char)) is some(at) and unicode.is_letter(unit[at])
+  unit.find_last_where(char => not counts_as_combining(char)) is some(at)
+    and counts_as_letter(unit[at])
 }
 
 // Whether a text with no padding at its ends is a label, alone or with a unit.
@@ -250,8 +251,8 @@ pub spec fn is_pair(text: [Char], unit: [Char], label: [Char]) -> Bool {
 pub spec fn trimmed(text: [Char]) -> [Char] {
   opaque
 
-  start = text.find_where(char => not is_padding(char)) else return []
-  last = text.find_last_where(char => not is_padding(char)) else return []
+  start = text.find_where(char => not counts_as_padding(char)) else return []
+  last = text.find_last_where(char => not counts_as_padding(char)) else return []
   text[start..last + 1]
 }
 

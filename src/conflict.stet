@@ -7,7 +7,7 @@ import ./evidence {
 }
 import ./grammar { is_usable }
 import ./notation { Notation }
-import ./quote { quoted, quoted_at }
+import ./quote { quoted_at }
 import ./reading { contradicts }
 import ./value { could_be_in, is_against }
 

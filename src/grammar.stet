@@ -7,10 +7,11 @@
 
 part proofs/grammar
 
+import ./alphabet { counts_as_dash, counts_as_padding }
 import ./digits { DigitSet }
 import ./grouping { GroupSize }
 import ./notation { Notation }
-import ./sign { Sign, is_padding }
+import ./sign { Sign }
 
 // Whether the text can be cut into the parts of a number.
 pub spec fn is_number(notation: Notation, text: [Char]) -> Bool {
@@ -111,17 +112,6 @@ spec fn char_with_code(code: Int) -> Char {
   if 0 <= code < 0xd800 or 0xe000 <= code <= 0x10ffff { Char(u32(code)) } else { '\u{fffd}' }
 }
 
-// Unicode's white space, the direction marks and the byte order mark.
-pub spec fn counts_as_padding(char: Char) -> Bool {
-  char is '\t'..='\r' | ' ' | '\u{85}' | '\u{a0}' | '\u{1680}' | '\u{2000}'..='\u{200a}'
-    or char is '\u{2028}' | '\u{2029}' | '\u{202f}' | '\u{205f}' | '\u{3000}'
-    or char is '\u{61c}' | '\u{200e}' | '\u{200f}' | '\u{feff}'
-}
-
-pub spec fn counts_as_dash(char: Char) -> Bool {
-  char is '-' | '\u{2010}'..='\u{2015}' | '\u{2212}' | '\u{fe58}' | '\u{fe63}' | '\u{ff0d}'
-}
-
 pub spec fn is_digit(notation: Notation, char: Char) -> Bool { notation.digits.chars.has(char) }
 
 pub spec fn is_numeral(notation: Notation, char: Char) -> Bool {
@@ -133,11 +123,7 @@ pub spec fn has_no_numeral(notation: Notation, text: [Char]) -> Bool {
 }
 
 // The text without its spaces and direction marks, wherever they stand.
-pub spec fn unpadded(text: [Char]) -> [Char] {
-  claim result == text.filter(char => not is_padding(char))
-
-  text.filter(char => not counts_as_padding(char))
-}
+pub spec fn unpadded(text: [Char]) -> [Char] { text.filter(char => not counts_as_padding(char)) }
 
 // Whether what stands before and after a number is one of these signs, apart from padding.
 pub spec fn is_sign(signs: [Sign], before: [Char], after: [Char]) -> Bool {

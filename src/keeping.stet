@@ -2,6 +2,7 @@
 //
 // It mustn't call the code that it judges. It only shares the table of spacings.
 
+import ./alphabet { counts_as_space }
 import ./cleaning { is_longest_to_fit, rest_without, trimmed }
 import ./grammar { chars_of, is_digit, is_number }
 import ./notation { Notation }
@@ -19,7 +20,7 @@ pub spec fn placement_in(cell: Cell, listed: Str, source: Notation) -> Placement
   follows_no_digit = every at, char in bare { at >= cell.unit_start or not is_digit(source, char) }
   side: Side = if follows_no_digit { :before } else { :after }
   has_space = any at, char in bare {
-    char.is_space()
+    counts_as_space(char)
       and if side == :before {
         at >= cell.unit_start and every other in 0..at { not is_digit(source, bare[other]) }
       } else {

@@ -1,11 +1,10 @@
 // A way of writing numbers, and the faults that would let one text mean two things in it.
 
+import ./characters { is_padding }
 import ./digits { DigitSet, latin }
 import ./grammar { is_usable }
 import ./grouping { Grouping }
-import ./sign {
-  Sign, is_padding, minus, parentheses, plus, trailing_minus, typeset_minus, unsigned,
-}
+import ./sign { Sign, minus, parentheses, plus, trailing_minus, typeset_minus, unsigned }
 
 // In each list, every item is read, and the first is the one that's written.
 pub data Notation {

@@ -3,6 +3,8 @@
 
 part proofs/number, proofs/whole_part, proofs/parts, proofs/spelling
 
+import ./alphabet { counts_as_dash }
+import ./characters { is_dash }
 import ./cleaning { has_either_sign }
 import ./digits { Digit, DigitSet }
 import ./grammar {
@@ -12,7 +14,6 @@ import ./grammar {
 }
 import ./grouping { GroupSize }
 import ./notation { Notation }
-import ./sign { is_dash }
 import ./value { Value, first_sign, fraction_spelling, meaning, spelling, whole_spelling }
 
 // Leading and trailing zeros are kept, so 1.5 and 1.50 are different Numbers.

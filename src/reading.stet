@@ -1,9 +1,9 @@
 // What one entry says about a notation, and what becomes of it once the survivors are known.
 
+import ./characters { is_padding }
 import ./grammar { chars_of, is_number, is_usable }
 import ./notation { Notation }
 import ./number { Number, parse, spelling_means_its_value, write }
-import ./sign { is_padding }
 import ./types { Outcome, Reading }
 import ./value { is_against, is_only_padding, is_rewriting, meaning, spelling }
 

@@ -1,8 +1,8 @@
 // Trims the units and labels that the caller listed, and looks them up.
 
+import ./characters { is_padding }
 import ./cleaning { trimmed }
 import ./grammar { chars_of }
-import ./sign { is_padding }
 import ./types { Term }
 
 pub spec fn are_as_listed(terms: [Term]) -> Bool {

@@ -1,6 +1,7 @@
 // Finds the unit beside a number, such as "$" or "kr.", and takes it out.
 
 import unicode
+import ./characters { is_combining, is_dash, is_direction_mark, is_padding }
 import ./cleaning {
   first_fit, fits_between, has_last_letter, is_after_digits, is_before_digits, is_longest_to_fit,
   is_placed_well, is_usable_unit, rest_without,
@@ -8,7 +9,6 @@ import ./cleaning {
 import ./grammar { is_usable }
 import ./notation { Notation }
 import ./number { matches_a_sign }
-import ./sign { is_dash, is_direction_mark, is_padding }
 import ./types { Side, Term }
 
 pub table UnitFlaw | description: Str {
@@ -154,8 +154,4 @@ fn ends_in_letter(unit: [Char]) -> Bool {
   claim result == has_last_letter(unit)
 
   unit.last_where(char => not is_combining(char)) is some(base) and unicode.is_letter(base)
-}
-
-pub fn is_combining(char: Char) -> Bool {
-  unicode.category(char) is :nonspacing_mark | :spacing_mark | :enclosing_mark
 }

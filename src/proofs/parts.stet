@@ -22,7 +22,7 @@ spec fn is_found_by_search(notation: Notation, text: [Char]) -> Bool {
   after = text[last + 1..]
   is_unsigned(notation, text[start..last + 1])
     and (is_sign(notation.positives, before, after) or is_sign(notation.negatives, before, after))
-    and (text[last] != notation.decimal_mark or not after.any(is_dash))
+    and (text[last] != notation.decimal_mark or not after.any(counts_as_dash))
 }
 
 proof fn search_finds_parts(notation: Notation, text: [Char]) {
