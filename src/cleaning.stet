@@ -256,6 +256,10 @@ pub spec fn trimmed(text: [Char]) -> [Char] {
   text[start..last + 1]
 }
 
+pub spec fn are_as_listed(terms: [Term]) -> Bool {
+  every term in terms { term.chars == trimmed(chars_of(term.listed)) }
+}
+
 pub spec fn hold_no_digit(units: [Term], notations: [Notation]) -> Bool {
   every unit in units {
     every notation in notations { not unit.chars.any(char => is_digit(notation, char)) }

@@ -6,7 +6,7 @@ import ./alphabet { counts_as_space }
 import ./cleaning { is_longest_to_fit, rest_without, trimmed }
 import ./grammar { chars_of, is_digit, is_number }
 import ./notation { Notation }
-import ./reading { all_agree, is_outcome_of }
+import ./outcome { all_agree, is_plain_outcome_of }
 import ./types { Cell, Outcome, Side, Spacing, Term }
 import ./value { Value, first_sign, fraction_spelling, is_only_padding, meaning, whole_spelling }
 
@@ -113,17 +113,6 @@ pub spec fn is_kept_rewriting(
   meaning(source, chars_of(bare)) is some(value)
     and kept_spelling(value, placement, units, target) == chars_of(text)
     and reads_as(chars_of(text), value, placement.unit, units, target)
-}
-
-// What becomes of a cell if units aren't kept.
-pub spec fn is_plain_outcome_of(
-  outcome: Outcome,
-  cell: Cell,
-  survivors: [Notation],
-  target: Notation,
-) -> Bool {
-  if cell.label is some(label) { return outcome == :label(label) }
-  is_outcome_of(outcome, cell.bare, survivors, target)
 }
 
 // What becomes of a cell if units are kept. Only a number that has one comes out differently.

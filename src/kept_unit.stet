@@ -2,11 +2,12 @@
 
 import ./grammar { chars_of, is_usable }
 import ./keeping {
-  Placement, is_kept_outcome_of, is_kept_rewriting, is_misread, is_plain_outcome_of, kept_spelling,
-  placement_in, reads_as, spelling_with,
+  Placement, is_kept_outcome_of, is_kept_rewriting, is_misread, kept_spelling, placement_in,
+  reads_as, spelling_with,
 }
 import ./notation { Notation }
 import ./number { Number, parse, sign_is_outside_numerals }
+import ./outcome { is_plain_outcome_of }
 import ./reading { joined }
 import ./term { trim }
 import ./types { Cell, Outcome, Reading, Side, Spacing, Term }

@@ -4,8 +4,9 @@ import ./characters { is_padding }
 import ./grammar { chars_of, is_number, is_usable }
 import ./notation { Notation }
 import ./number { Number, parse, spelling_means_its_value, write }
+import ./outcome { is_outcome_of }
 import ./types { Outcome, Reading }
-import ./value { is_against, is_only_padding, is_rewriting, meaning, spelling }
+import ./value { is_against, is_only_padding, meaning, spelling }
 
 pub fn number_in(entry: Str, notation: Notation) -> Number? {
   claim if is_usable(notation) { (result is not none) == is_number(notation, chars_of(entry)) }
@@ -26,48 +27,6 @@ pub fn contradicts(entry: Str, notation: Notation) -> Bool {
   claim if is_usable(notation) { result == is_against(entry, notation) }
 
   number_in(entry, notation) is none and not is_blank(entry)
-}
-
-// Whether the notations all read the same number in the entry, down to its zeros.
-pub spec fn all_agree(entry: Str, notations: [Notation]) -> Bool {
-  every one in notations {
-    every other in notations {
-      meaning(one, chars_of(entry)) == meaning(other, chars_of(entry))
-    }
-  }
-}
-
-// Whether there's a reading for each survivor, in order, and the readings aren't all the same.
-pub spec fn are_rival_readings(
-  readings: [Reading],
-  entry: Str,
-  survivors: [Notation],
-  target: Notation,
-) -> Bool {
-  readings.size == survivors.size
-    and readings.any(reading => reading.text != readings[0].text)
-    and every at, reading in readings {
-      reading.notation == survivors[at].name
-        and is_rewriting(entry, survivors[at], reading.text, target)
-    }
-}
-
-// What becomes of an entry that has no unit and isn't a label.
-pub spec fn is_outcome_of(
-  outcome: Outcome,
-  entry: Str,
-  survivors: [Notation],
-  target: Notation,
-) -> Bool {
-  opaque
-
-  if is_only_padding(entry) { return outcome is :blank }
-  if all_agree(entry, survivors) {
-    outcome is :converted(text)
-      and every survivor in survivors { is_rewriting(entry, survivor, text, target) }
-  } else {
-    outcome is :ambiguous(readings) and are_rival_readings(readings, entry, survivors, target)
-  }
 }
 
 pub fn convert(entry: Str, survivors: [Notation], target: Notation) -> Outcome {

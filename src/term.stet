@@ -5,10 +5,6 @@ import ./cleaning { trimmed }
 import ./grammar { chars_of }
 import ./types { Term }
 
-pub spec fn are_as_listed(terms: [Term]) -> Bool {
-  every term in terms { term.chars == trimmed(chars_of(term.listed)) }
-}
-
 pub fn terms_of(list: [Str]) -> List<Term> {
   claim result.size == list.size and every at, term in result {
     term.listed == list[at] and term.chars == trimmed(chars_of(list[at]))
