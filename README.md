@@ -157,7 +157,7 @@ These hold for every batch, unit, label and notation, including your own. The cl
 - **A batch is refused** exactly when one of these holds: there's no candidate; a notation, a unit or a label is unusable; no candidate fits; or a kept unit is misread with each spacing that's tried. The refusal gives the first reason that applies. It names an unusable notation, or the first unit or label that's at fault.
 - **A conflict** names entries that together rule out every candidate. It lists every unreadable entry and every outlier, and no others. `closest` is the first of the candidates that the fewest entries contradict. `clashing` is filled exactly when the readable entries leave no candidate, and none of its entries can be spared.
 
-The proofs stop at four definitions, which are written apart from the reader and the writer. [src/grammar.stet](src/grammar.stet) says which texts are numbers and which notations are usable, [src/cleaning.stet](src/cleaning.stet) says where a unit fits, what a label matches and which of them are usable, [src/value.stet](src/value.stet) says what a text means and how a number is spelled, and [src/keeping.stet](src/keeping.stet) says how it's spelled with its unit. No proof says that people write that way, or that your batch is in one of your candidates.
+The proofs stop at four definitions, which are written apart from the reader and the writer. [src/definitions/grammar.stet](src/definitions/grammar.stet) says which texts are numbers and which notations are usable, [src/definitions/cleaning.stet](src/definitions/cleaning.stet) says where a unit fits, what a label matches and which of them are usable, [src/definitions/value.stet](src/definitions/value.stet) says what a text means and how a number is spelled, and [src/definitions/keeping.stet](src/definitions/keeping.stet) says how it's spelled with its unit. No proof says that people write that way, or that your batch is in one of your candidates.
 
 ## What's only tested
 - That those definitions are the intended ones. The package is compared with a separate, plain reader on every short text from a small alphabet, on every placing of group marks in up to 14 characters, on slips of one character in long numbers, and on generated batches. Those with units and labels are compared with the same batches cleaned by hand, and kept units with ones put back by hand. Every short text is also tried for a whole price that's read or written as negative, and for a direction mark that moves its decimal mark.

@@ -10,19 +10,19 @@ must be proved
 
 import ./notations { Flaw, Notation }
 import ./src/cell { bare_texts, cells_of, label_flaw }
-import ./src/cleaning { is_usable_label, is_usable_unit, keeps_minus, keeps_number }
 import ./src/conflict { explain, is_explained, is_requoted, leaves_no_candidate, requote_conflict }
+import ./src/definitions/cleaning { is_usable_label, is_usable_unit, keeps_minus, keeps_number }
+import ./src/definitions/grammar { chars_of, is_usable }
+import ./src/definitions/keeping { is_kept_outcome_of, is_misread, is_read_back }
+import ./src/definitions/outcome { is_outcome_of, is_plain_outcome_of }
+import ./src/definitions/value { could_be_in, is_rewriting }
 import ./src/evidence { are_decisive, are_requoted, find_clues, is_ruled_out, requote_clues }
-import ./src/grammar { chars_of, is_usable }
-import ./src/keeping { is_kept_outcome_of, is_misread, is_read_back }
 import ./src/kept_unit { with_unit }
-import ./src/outcome { is_outcome_of, is_plain_outcome_of }
 import ./src/quote { quoted, quoted_at }
 import ./src/reading { convert }
 import ./src/term { terms_of }
 import ./src/types { Cell, Term }
 import ./src/unit { unit_flaw }
-import ./src/value { could_be_in, is_rewriting }
 
 pub type Clue = evidence.Clue
 pub type Conflict = conflict.Conflict

@@ -3,12 +3,12 @@
 
 part proofs/cell
 
-import ./cleaning {
+import ./definitions/cleaning {
   are_as_listed, first_fit, fits_at, has_outer_dash, hold_no_digit, is_amount, is_cell_of,
   is_cell_of_amount, is_cell_of_label, is_label, is_number_in_any, is_pair, is_placed_well,
   is_untouched, is_usable_label, keeps_minus, keeps_number, rest_without, trimmed,
 }
-import ./grammar { chars_of, has_no_numeral, is_digit, is_number, is_usable }
+import ./definitions/grammar { chars_of, has_no_numeral, is_digit, is_number, is_usable }
 import ./notation { Notation }
 import ./number { number_has_either_sign, parse }
 import ./reading { joined }

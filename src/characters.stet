@@ -1,7 +1,7 @@
-// The code's lists of characters. Each is proved to match the definitions' own, in alphabet.stet.
+// The code's lists of characters. Each is proved to match one in definitions/alphabet.stet.
 
 import unicode
-import ./alphabet {
+import ./definitions/alphabet {
   counts_as_combining, counts_as_dash, counts_as_direction_mark, counts_as_padding,
 }
 

@@ -2,14 +2,14 @@
 
 part proofs/conflict
 
+import ./definitions/grammar { is_usable }
+import ./definitions/value { could_be_in, is_against }
 import ./evidence {
   Clue, are_decisive, are_requoted, find_clues, is_contradicted, is_ruled_out, requote_clues,
 }
-import ./grammar { is_usable }
 import ./notation { Notation }
 import ./quote { quoted_at }
 import ./reading { contradicts }
-import ./value { could_be_in, is_against }
 
 // A message names this many entries of a list, and counts the rest.
 const max_entries_in_message = 5

@@ -1,6 +1,6 @@
 // Digits, and the characters that a script writes them with.
 
-import ./grammar { has_no_repeat }
+import ./definitions/grammar { has_no_repeat }
 
 pub type Digit = u8 where it <= 9
 

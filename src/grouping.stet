@@ -2,7 +2,7 @@
 
 part proofs/grouping
 
-import ./grammar { in_groups }
+import ./definitions/grammar { in_groups }
 
 pub type GroupSize = Int where it >= 1
 

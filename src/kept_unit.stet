@@ -1,18 +1,18 @@
 // Writes an entry's unit back beside its rewritten number.
 
-import ./grammar { chars_of, is_usable }
-import ./keeping {
+import ./definitions/grammar { chars_of, is_usable }
+import ./definitions/keeping {
   Placement, is_kept_outcome_of, is_kept_rewriting, is_misread, kept_spelling, placement_in,
   reads_as, spelling_with,
 }
+import ./definitions/outcome { is_plain_outcome_of }
+import ./definitions/value { meaning, spelling }
 import ./notation { Notation }
 import ./number { Number, parse, sign_is_outside_numerals }
-import ./outcome { is_plain_outcome_of }
 import ./reading { joined }
 import ./term { trim }
 import ./types { Cell, Outcome, Reading, Side, Spacing, Term }
 import ./unit { split_unit }
-import ./value { meaning, spelling }
 
 // A unit as it's written, which side of the digits it was on, and whether a space parted them.
 data KeptUnit { chars: List<Char>, side: Side, has_space: Bool }

@@ -1,8 +1,8 @@
 // A way of writing numbers, and the faults that would let one text mean two things in it.
 
 import ./characters { is_padding }
+import ./definitions/grammar { is_usable }
 import ./digits { DigitSet, latin }
-import ./grammar { is_usable }
 import ./grouping { Grouping }
 import ./sign { Sign, minus, parentheses, plus, trailing_minus, typeset_minus, unsigned }
 

@@ -3,18 +3,20 @@
 
 part proofs/number, proofs/whole_part, proofs/parts, proofs/spelling
 
-import ./alphabet { counts_as_dash }
 import ./characters { is_dash }
-import ./cleaning { has_either_sign }
-import ./digits { Digit, DigitSet }
-import ./grammar {
+import ./definitions/alphabet { counts_as_dash }
+import ./definitions/cleaning { has_either_sign }
+import ./definitions/grammar {
   are_digits, chars_of, has_no_numeral, has_no_repeat, has_parts_at, has_sign, in_groups, is_digit,
   is_fraction, is_grouped, is_like_a_fraction, is_number, is_numeral, is_sign, is_usable,
   is_whole_part, takes_marks, unpadded,
 }
+import ./definitions/value {
+  Value, first_sign, fraction_spelling, meaning, spelling, whole_spelling,
+}
+import ./digits { Digit, DigitSet }
 import ./grouping { GroupSize }
 import ./notation { Notation }
-import ./value { Value, first_sign, fraction_spelling, meaning, spelling, whole_spelling }
 
 // Leading and trailing zeros are kept, so 1.5 and 1.50 are different Numbers.
 pub data Number { is_negative: Bool, whole: List<Digit>, fraction: List<Digit> }

@@ -1,12 +1,12 @@
 // What one entry says about a notation, and what becomes of it once the survivors are known.
 
 import ./characters { is_padding }
-import ./grammar { chars_of, is_number, is_usable }
+import ./definitions/grammar { chars_of, is_number, is_usable }
+import ./definitions/outcome { is_outcome_of }
+import ./definitions/value { is_against, is_only_padding, meaning, spelling }
 import ./notation { Notation }
 import ./number { Number, parse, spelling_means_its_value, write }
-import ./outcome { is_outcome_of }
 import ./types { Outcome, Reading }
-import ./value { is_against, is_only_padding, meaning, spelling }
 
 pub fn number_in(entry: Str, notation: Notation) -> Number? {
   claim if is_usable(notation) { (result is not none) == is_number(notation, chars_of(entry)) }

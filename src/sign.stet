@@ -1,7 +1,7 @@
 // What stands around the digits to say that a number is positive or negative.
 
 import ./characters { is_padding }
-import ./grammar { unpadded }
+import ./definitions/grammar { unpadded }
 
 // Spaces and direction marks in a sign are written, but are ignored when an entry is read. So
 // `Sign { after: " CR" }` reads "5CR" too.

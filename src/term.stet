@@ -1,8 +1,8 @@
 // Trims the units and labels that the caller listed, and looks them up.
 
 import ./characters { is_padding }
-import ./cleaning { trimmed }
-import ./grammar { chars_of }
+import ./definitions/cleaning { trimmed }
+import ./definitions/grammar { chars_of }
 import ./types { Term }
 
 pub fn terms_of(list: [Str]) -> List<Term> {

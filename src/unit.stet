@@ -2,11 +2,11 @@
 
 import unicode
 import ./characters { is_combining, is_dash, is_direction_mark, is_padding }
-import ./cleaning {
+import ./definitions/cleaning {
   first_fit, fits_between, has_last_letter, is_after_digits, is_before_digits, is_longest_to_fit,
   is_placed_well, is_usable_unit, rest_without,
 }
-import ./grammar { is_usable }
+import ./definitions/grammar { is_usable }
 import ./notation { Notation }
 import ./number { matches_a_sign }
 import ./types { Side, Term }

@@ -7,11 +7,11 @@
 
 part proofs/grammar
 
+import ../digits { DigitSet }
+import ../grouping { GroupSize }
+import ../notation { Notation }
+import ../sign { Sign }
 import ./alphabet { counts_as_dash, counts_as_padding }
-import ./digits { DigitSet }
-import ./grouping { GroupSize }
-import ./notation { Notation }
-import ./sign { Sign }
 
 // Whether the text can be cut into the parts of a number.
 pub spec fn is_number(notation: Notation, text: [Char]) -> Bool {

@@ -1,15 +1,16 @@
 // Which entries have a unit or are a label, and what's left of them. The claims hold the code to
 // this.
 //
-// It mustn't call the code that it judges.
+// It mustn't call the code that it judges. It shares the notations, the data in src/types.stet and
+// `DigitSet.digits_of`.
 
+import ../notation { Notation }
+import ../types { Cell, Term }
 import ./alphabet {
   counts_as_combining, counts_as_dash, counts_as_direction_mark, counts_as_letter,
   counts_as_padding,
 }
 import ./grammar { chars_of, has_no_numeral, has_sign, is_digit, is_number, is_numeral, unpadded }
-import ./notation { Notation }
-import ./types { Cell, Term }
 
 // Whether the cell has the entry's unit and label, and just what's left without them.
 pub spec fn is_cell_of(

@@ -1,10 +1,12 @@
 // The number that a text stands for, and the text that a number is written as. Only claims use
 // these. Since neither calls the reader or the writer, a claim about them needs no call to return.
+//
+// `DigitSet.digits_of` looks up a digit with the code's `value_of`, which has its own claims.
 
-import ./digits { Digit }
+import ../digits { Digit }
+import ../notation { Notation }
+import ../sign { Sign, unsigned }
 import ./grammar { chars_of, has_sign, in_groups, is_number, takes_marks, unpadded }
-import ./notation { Notation }
-import ./sign { Sign, unsigned }
 
 pub spec data Value { is_negative: Bool, whole: List<Digit>, fraction: List<Digit> }
 

@@ -1,8 +1,8 @@
 // What each entry has to become once the survivors are known. keeping.stet adds the kept units.
 
+import ../notation { Notation }
+import ../types { Cell, Outcome, Reading }
 import ./grammar { chars_of }
-import ./notation { Notation }
-import ./types { Cell, Outcome, Reading }
 import ./value { is_only_padding, is_rewriting, meaning }
 
 // Whether the notations all read the same number in the entry, down to its zeros.

@@ -1,13 +1,14 @@
 // How a number is spelled with its unit. The claims hold the code to this.
 //
-// It mustn't call the code that it judges. It only shares the table of spacings.
+// It mustn't call the code that it judges. It shares the notations and the data in src/types.stet,
+// which includes the table of spacings, so no proof would notice a mistake in that table.
 
+import ../notation { Notation }
+import ../types { Cell, Outcome, Side, Spacing, Term }
 import ./alphabet { counts_as_space }
 import ./cleaning { is_longest_to_fit, rest_without, trimmed }
 import ./grammar { chars_of, is_digit, is_number }
-import ./notation { Notation }
 import ./outcome { all_agree, is_plain_outcome_of }
-import ./types { Cell, Outcome, Side, Spacing, Term }
 import ./value { Value, first_sign, fraction_spelling, is_only_padding, meaning, whole_spelling }
 
 pub spec data Placement { unit: List<Char>, side: Side, has_space: Bool }
