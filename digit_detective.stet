@@ -8,22 +8,21 @@ must not panic
 must terminate
 must be proved
 
-import ./notations { Flaw, Notation }
-import ./src/cell { bare_texts, cells_of, label_flaw }
-import ./src/conflict { explain, is_explained, is_requoted, leaves_no_candidate, requote_conflict }
+import ./notations { Notation }
+import ./src/batch { rewrite_bare, rewrite_cells, with_units }
+import ./src/cell { bare_texts, cells_of }
+import ./src/conflict { is_explained, is_requoted, leaves_no_candidate }
 import ./src/definitions/cleaning { is_usable_label, is_usable_unit, keeps_minus, keeps_number }
-import ./src/definitions/grammar { chars_of, is_usable }
+import ./src/definitions/grammar { is_usable }
 import ./src/definitions/keeping { is_kept_outcome_of, is_misread, is_read_back }
-import ./src/definitions/outcome { is_outcome_of, is_plain_outcome_of }
+import ./src/definitions/outcome { is_outcome_of }
 import ./src/definitions/value { could_be_in, is_rewriting }
-import ./src/evidence { are_decisive, are_requoted, find_clues, is_ruled_out, requote_clues }
-import ./src/kept_unit { with_unit }
-import ./src/quote { quoted }
-import ./src/reading { convert }
+import ./src/evidence { are_decisive, are_requoted, find_clues }
+import ./src/refusal { refuse_flawed_terms, refuse_if_flawed }
 import ./src/report
 import ./src/term { terms_of }
-import ./src/types { Cell, Term }
-import ./src/unit { unit_flaw }
+import ./src/types
+import ./src/unit
 
 pub type Ambiguity = report.Ambiguity
 pub type Clue = evidence.Clue
@@ -33,28 +32,10 @@ pub type LabelFlaw = cell.LabelFlaw
 pub type MixedUnits = report.MixedUnits
 pub type Outcome = types.Outcome
 pub type Reading = types.Reading
+pub type Refusal = refusal.Refusal
 pub type Report = report.Report
 pub type UnitFlaw = unit.UnitFlaw
 pub type UnitUse = report.UnitUse
-
-pub type Refusal =
-  | no_candidates
-  | flawed_notation(Text, Flaw)
-  | flawed_unit(Text, UnitFlaw)
-  | flawed_label(Text, LabelFlaw)
-  | conflict(Conflict)
-
-pub Refusal is Shown {
-  fn text(self) -> Text {
-    match self {
-      :no_candidates => "there are no candidate notations"
-      :flawed_notation(name, flaw) => "the notation {name} can't be used: {flaw.description}"
-      :flawed_unit(listed, flaw) => "the unit {quoted(listed)} can't be used: {flaw.description}"
-      :flawed_label(listed, flaw) => "the label {quoted(listed)} can't be used: {flaw.description}"
-      :conflict(found) => "{found}"
-    }
-  }
-}
 
 // Rules out each candidate that an entry contradicts, and rewrites in the target notation each
 // entry that the survivors agree on. A number may carry one of the `units`, such as "$", and an
@@ -191,121 +172,4 @@ pub fn rewrite(
   batch = cells_of(entries, unit_terms, label_terms, candidates)
   plain = rewrite_cells(batch, entries, candidates, target)
   if keep_units { with_units(plain, batch, unit_terms, target) } else { plain }
-}
-
-// Units go back once all else is settled, so that keeping them can change nothing but the texts.
-fn with_units(take report: Report, cells: [Cell], units: [Term], target: Notation) -> Report
-    fails Refusal {
-  proved require report.outcomes.size == cells.size and report.survivors.size > 0
-  proved require report.survivors.all(is_usable) and is_usable(target)
-  proved require every cell in cells { cell.unit_start <= chars_of(cell.bare).size }
-
-  spec given = old report
-  spec is_plain = every at, cell in cells {
-    is_plain_outcome_of(given.outcomes[at], cell, given.survivors, target)
-  }
-
-  claim if succeeds {
-    result == Report { ..given, outcomes: result.outcomes, shows_units: true }
-  }
-
-  claim if is_plain {
-    if cells.find_where(cell => is_misread(cell, given.survivors, units, target)) is some(at) {
-      fails :flawed_unit(listed, :is_misread) and cells[at].unit == listed
-    } else {
-      succeeds and every at, cell in cells {
-        is_kept_outcome_of(result.outcomes[at], cell, given.survivors, units, target)
-      }
-    }
-  }
-
-  for index, cell in cells {
-    invariant if is_plain {
-      every at in 0..index {
-        not is_misread(cells[at], given.survivors, units, target)
-          and is_kept_outcome_of(report.outcomes[at], cells[at], given.survivors, units, target)
-      }
-    }
-
-    report.outcomes[index] = with_unit(
-      report.outcomes[index],
-      cell,
-      report.survivors,
-      units,
-      target,
-    ) catch misread {
-      fail :flawed_unit(misread.unit, :is_misread)
-    }
-  }
-
-  report.shows_units = true
-  report
-}
-
-// Rewrites what's left of the entries without their units and labels, and then reports those too.
-fn rewrite_cells(cells: [Cell], entries: [Str], candidates: [Notation], target: Notation) -> Report
-    fails Refusal {
-  proved require cells.size == entries.size
-  proved require candidates.size > 0 and candidates.all(is_usable) and is_usable(target)
-
-  spec bare = bare_texts(cells)
-
-  claim succeeds == any candidate in candidates { could_be_in(bare, candidate) }
-  claim if succeeds {
-    result.survivors == candidates.filter(candidate => could_be_in(bare, candidate))
-      and result.outcomes.size == cells.size
-      and every index, cell in cells {
-        result.units[index] == cell.unit
-          and is_plain_outcome_of(result.outcomes[index], cell, result.survivors, target)
-      }
-  }
-
-  var report = rewrite_bare(bare_texts(cells), candidates, target) catch :conflict(found) {
-    fail :conflict(requote_conflict(found, entries))
-  }
-
-  report.clues = requote_clues(report.clues, entries)
-  for index, cell in cells {
-    report.units[index] = cell.unit
-    if cell.label is some(label) { report.outcomes[index] = :label(label) }
-  }
-
-  report
-}
-
-fn rewrite_bare(entries: [Str], candidates: [Notation], target: Notation) -> Report fails Refusal {
-  proved require candidates.size > 0 and candidates.all(is_usable) and is_usable(target)
-
-  clues = find_clues(entries, candidates)
-  survivors = candidates.filter(candidate => not is_ruled_out(candidate, clues))
-  if survivors.is_empty() { fail :conflict(explain(entries, candidates)) }
-
-  outcomes = entries.map(entry => convert(entry, survivors, target))
-  Report { outcomes, survivors, clues, units: List.filled_by(entries.size, _ => none) }
-}
-
-fn refuse_if_flawed(given: Notation) fails Refusal {
-  claim fails == not is_usable(given)
-
-  if given.flaw() is some(flaw) { fail :flawed_notation(given.name, flaw) }
-}
-
-fn refuse_flawed_terms(units: [Term], labels: [Term], given: [Notation]) fails Refusal {
-  proved require given.all(is_usable)
-
-  claim if units.find_where(term => not is_usable_unit(term.chars, given)) is some(at) {
-    fails :flawed_unit(listed, _) and listed == units[at].listed
-  } else if labels.find_where(term => not is_usable_label(term, units, given)) is some(at) {
-    fails :flawed_label(listed, _) and listed == labels[at].listed
-  } else {
-    succeeds
-  }
-
-  for term in units {
-    if unit_flaw(term.chars, given) is some(flaw) { fail :flawed_unit(term.listed, flaw) }
-  }
-
-  for term in labels {
-    if label_flaw(term, units, given) is some(flaw) { fail :flawed_label(term.listed, flaw) }
-  }
 }
