@@ -15,7 +15,7 @@ import ./src/conflict { is_explained, is_requoted, leaves_no_candidate }
 import ./src/definitions/cleaning { is_usable_label, is_usable_unit, keeps_minus, keeps_number }
 import ./src/definitions/grammar { is_usable }
 import ./src/definitions/keeping { is_kept_outcome_of, is_misread, is_read_back }
-import ./src/definitions/outcome { is_outcome_of }
+import ./src/definitions/outcome { is_plain_outcome_of }
 import ./src/definitions/value { could_be_in, is_rewriting }
 import ./src/evidence { are_decisive, are_requoted, find_clues }
 import ./src/refusal { refuse_flawed_terms, refuse_if_flawed }
@@ -107,16 +107,15 @@ pub fn rewrite(
     result.survivors.size > 0 and result.outcomes.size == entries.size
   }
 
-  // Each entry has just its own unit, and comes back as a label exactly if it's one.
+  // Each entry has just its own unit, and just the outcome that its cell calls for.
   claim if succeeds {
     every index, parts in cells {
       result.units[index] == parts.unit
-        and if parts.label is some(label) {
-          result.outcomes[index] == :label(label)
-        } else if keep_units and parts.unit is not none {
+        and bare[index] == parts.bare
+        and if keep_units and parts.unit is not none {
           is_kept_outcome_of(result.outcomes[index], parts, result.survivors, unit_list, target)
         } else {
-          is_outcome_of(result.outcomes[index], bare[index], result.survivors, target)
+          is_plain_outcome_of(result.outcomes[index], parts, result.survivors, target)
         }
     }
   }
