@@ -8,34 +8,34 @@ must not panic
 must terminate
 must be proved
 
-import ./notations { Notation }
-import ./src/batch { rewrite_bare, rewrite_cells, with_units }
-import ./src/cell { bare_texts, cells_of }
-import ./src/conflict { is_explained, is_requoted, leaves_no_candidate }
+// These are parts because a program that saves a public type stops compiling if the type moves to
+// another module.
+part src/report, src/refusal, src/batch
+
+import ./notations { Flaw, Notation }
+import ./src/cell { bare_texts, cells_of, label_flaw }
+import ./src/conflict { explain, is_explained, is_requoted, leaves_no_candidate, requote_conflict }
+import ./src/conversion { convert }
 import ./src/definitions/cleaning { is_usable_label, is_usable_unit, keeps_minus, keeps_number }
-import ./src/definitions/grammar { is_usable }
+import ./src/definitions/grammar { chars_of, is_usable }
 import ./src/definitions/keeping { is_kept_outcome_of, is_misread, is_read_back }
 import ./src/definitions/outcome { is_plain_outcome_of }
 import ./src/definitions/value { could_be_in, is_rewriting }
-import ./src/evidence { are_decisive, are_requoted, find_clues }
-import ./src/refusal { refuse_flawed_terms, refuse_if_flawed }
-import ./src/report
+import ./src/evidence { are_decisive, are_requoted, find_clues, is_ruled_out, requote_clues }
+import ./src/kept_unit { with_unit }
+import ./src/quote { quoted, quoted_at }
+import ./src/reading
 import ./src/term { terms_of }
-import ./src/types
-import ./src/unit
+import ./src/types { Cell, Term }
+import ./src/unit { unit_flaw }
 
-pub type Ambiguity = report.Ambiguity
 pub type Clue = evidence.Clue
 pub type Conflict = conflict.Conflict
 pub type Entry = conflict.Entry
 pub type LabelFlaw = cell.LabelFlaw
-pub type MixedUnits = report.MixedUnits
-pub type Outcome = types.Outcome
-pub type Reading = types.Reading
-pub type Refusal = refusal.Refusal
-pub type Report = report.Report
+pub type Outcome = reading.Outcome
+pub type Reading = reading.Reading
 pub type UnitFlaw = unit.UnitFlaw
-pub type UnitUse = report.UnitUse
 
 // Rules out each candidate that an entry contradicts, and rewrites in the target notation each
 // entry that the survivors agree on. A number may carry one of the `units`, such as "$", and an
@@ -169,6 +169,6 @@ pub fn rewrite(
   label_terms = terms_of(labels)
   refuse_flawed_terms(unit_terms, label_terms, candidates + [target])
   batch = cells_of(entries, unit_terms, label_terms, candidates)
-  plain = rewrite_cells(batch, entries, candidates, target)
-  if keep_units { with_units(plain, batch, unit_terms, target) } else { plain }
+  report = rewrite_cells(batch, entries, candidates, target)
+  if keep_units { with_units(report, batch, unit_terms, target) } else { report }
 }

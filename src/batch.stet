@@ -1,22 +1,9 @@
 // The steps that take a whole batch to its report, once the notations are known to be usable.
 
-import ./cell { bare_texts }
-import ./conflict { explain, requote_conflict }
-import ./definitions/grammar { chars_of, is_usable }
-import ./definitions/keeping { is_kept_outcome_of, is_misread }
-import ./definitions/outcome { is_plain_outcome_of }
-import ./definitions/value { could_be_in }
-import ./evidence { find_clues, is_ruled_out, requote_clues }
-import ./kept_unit { with_unit }
-import ./notation { Notation }
-import ./reading { convert }
-import ./refusal { Refusal }
-import ./report { Report }
-import ./types { Cell, Term }
+part of digit_detective
 
 // Rewrites entries that have no units or labels.
-pub fn rewrite_bare(entries: [Str], candidates: [Notation], target: Notation) -> Report
-    fails Refusal {
+fn rewrite_bare(entries: [Str], candidates: [Notation], target: Notation) -> Report fails Refusal {
   proved require candidates.size > 0 and candidates.all(is_usable) and is_usable(target)
 
   clues = find_clues(entries, candidates)
@@ -28,12 +15,8 @@ pub fn rewrite_bare(entries: [Str], candidates: [Notation], target: Notation) ->
 }
 
 // Rewrites what's left of the entries without their units and labels, and then reports those too.
-pub fn rewrite_cells(
-  cells: [Cell],
-  entries: [Str],
-  candidates: [Notation],
-  target: Notation,
-) -> Report fails Refusal {
+fn rewrite_cells(cells: [Cell], entries: [Str], candidates: [Notation], target: Notation) -> Report
+    fails Refusal {
   proved require cells.size == entries.size
   proved require candidates.size > 0 and candidates.all(is_usable) and is_usable(target)
 
@@ -63,7 +46,7 @@ pub fn rewrite_cells(
 }
 
 // Units go back once all else is settled, so that keeping them can change nothing but the texts.
-pub fn with_units(take report: Report, cells: [Cell], units: [Term], target: Notation) -> Report
+fn with_units(take report: Report, cells: [Cell], units: [Term], target: Notation) -> Report
     fails Refusal {
   proved require report.outcomes.size == cells.size and report.survivors.size > 0
   proved require report.survivors.all(is_usable) and is_usable(target)

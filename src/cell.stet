@@ -3,6 +3,7 @@
 
 part proofs/cell
 
+import ./conversion { joined }
 import ./definitions/cleaning {
   are_as_listed, first_fit, fits_at, has_outer_dash, hold_no_digit, is_amount, is_cell_of,
   is_cell_of_amount, is_cell_of_label, is_label, is_number_in_any, is_pair, is_placed_well,
@@ -11,7 +12,6 @@ import ./definitions/cleaning {
 import ./definitions/grammar { chars_of, has_no_numeral, is_digit, is_number, is_usable }
 import ./notation { Notation }
 import ./number { number_has_either_sign, parse }
-import ./reading { joined }
 import ./term { TermIndex, trim }
 import ./types { Cell, Term }
 import ./unit { split_unit }

@@ -2,6 +2,7 @@
 
 part proofs/conflict
 
+import ./conversion { contradicts }
 import ./definitions/grammar { is_usable }
 import ./definitions/value { could_be_in, is_against }
 import ./evidence {
@@ -9,7 +10,6 @@ import ./evidence {
 }
 import ./notation { Notation }
 import ./quote { quoted_at }
-import ./reading { contradicts }
 
 // A message names this many entries of a list, and counts the rest.
 const max_entries_in_message = 5

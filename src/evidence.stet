@@ -2,10 +2,10 @@
 
 part proofs/evidence
 
+import ./conversion { contradicts }
 import ./definitions/grammar { is_usable }
 import ./definitions/value { could_be_in, is_against }
 import ./notation { Notation }
-import ./reading { contradicts }
 
 // An entry, its place in the batch counted from 0, and all the candidates that it contradicts.
 pub data Clue { index: Size, text: Text, rules_out: List<Notation> }

@@ -1,5 +1,6 @@
 // Writes an entry's unit back beside its rewritten number.
 
+import ./conversion { joined }
 import ./definitions/grammar { chars_of, is_usable }
 import ./definitions/keeping {
   Placement, is_kept_outcome_of, is_kept_rewriting, is_misread, kept_spelling, placement_in,
@@ -9,9 +10,9 @@ import ./definitions/outcome { is_plain_outcome_of }
 import ./definitions/value { meaning, spelling }
 import ./notation { Notation }
 import ./number { Number, parse, sign_is_outside_numerals }
-import ./reading { joined }
+import ./reading { Outcome, Reading }
 import ./term { trim }
-import ./types { Cell, Outcome, Reading, Side, Spacing, Term }
+import ./types { Cell, Side, Spacing, Term }
 import ./unit { split_unit }
 
 // A unit as it's written, which side of the digits it was on, and whether a space parted them.

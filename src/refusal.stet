@@ -1,13 +1,6 @@
 // Why `rewrite` fails, and the checks on its notations, units and labels.
 
-import ./cell { LabelFlaw, label_flaw }
-import ./conflict { Conflict }
-import ./definitions/cleaning { is_usable_label, is_usable_unit }
-import ./definitions/grammar { is_usable }
-import ./notation { Flaw, Notation }
-import ./quote { quoted }
-import ./types { Term }
-import ./unit { UnitFlaw, unit_flaw }
+part of digit_detective
 
 pub type Refusal =
   | no_candidates
@@ -28,13 +21,13 @@ pub Refusal is Shown {
   }
 }
 
-pub fn refuse_if_flawed(given: Notation) fails Refusal {
+fn refuse_if_flawed(given: Notation) fails Refusal {
   claim fails == not is_usable(given)
 
   if given.flaw() is some(flaw) { fail :flawed_notation(given.name, flaw) }
 }
 
-pub fn refuse_flawed_terms(units: [Term], labels: [Term], given: [Notation]) fails Refusal {
+fn refuse_flawed_terms(units: [Term], labels: [Term], given: [Notation]) fails Refusal {
   proved require given.all(is_usable)
 
   claim if units.find_where(term => not is_usable_unit(term.chars, given)) is some(at) {

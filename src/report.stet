@@ -1,9 +1,6 @@
 // What `rewrite` returns, and how that becomes one column of text.
 
-import ./evidence { Clue }
-import ./notation { Notation }
-import ./quote { quoted_at }
-import ./types { Outcome, Reading }
+part of digit_detective
 
 pub data Report {
   // One for each entry, in the same order.

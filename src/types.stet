@@ -18,9 +18,3 @@ pub table Spacing | before_mark: Bool | beside_sign: Bool {
   from_sign       | false             | true
   from_both       | true              | true
 }
-
-// What an entry would become if it were in the notation with this name.
-pub data Reading { notation: Text, text: Text }
-
-// An ambiguous entry has a reading for each surviving notation. A label is named as it was listed.
-pub type Outcome = converted(Text) | ambiguous(List<Reading>) | blank | label(Text)

@@ -4,7 +4,8 @@
 // which includes the table of spacings, so no proof would notice a mistake in that table.
 
 import ../notation { Notation }
-import ../types { Cell, Outcome, Side, Spacing, Term }
+import ../reading { Outcome }
+import ../types { Cell, Side, Spacing, Term }
 import ./alphabet { counts_as_space }
 import ./cleaning { is_longest_to_fit, rest_without, trimmed }
 import ./grammar { chars_of, is_digit, is_number }

@@ -1,7 +1,8 @@
 // What each entry has to become once the survivors are known. keeping.stet adds the kept units.
 
 import ../notation { Notation }
-import ../types { Cell, Outcome, Reading }
+import ../reading { Outcome, Reading }
+import ../types { Cell }
 import ./grammar { chars_of }
 import ./value { is_only_padding, is_rewriting, meaning }
 
