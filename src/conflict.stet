@@ -138,7 +138,7 @@ pub fn explain(entries: [Str], candidates: [Notation]) -> Conflict {
   prove is_blanked(rest, entries, candidates)
   closest = closest_to(rest, candidates)
   proof blanking_keeps_closest(closest, rest, entries, candidates)
-  outliers = entries_where(rest, entry => contradicts(entry, closest))
+  outliers = unreadable_in(rest, [closest])
   proof blanking_leaves_outliers(outliers, closest, rest, entries, candidates)
   clashing = clash_in(rest, candidates)
   proof blanking_leaves_clash(clashing, rest, entries, candidates)
