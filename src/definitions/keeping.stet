@@ -1,7 +1,8 @@
 // How a number is spelled with its unit. The claims hold the code to this.
 //
-// It mustn't call the code that it judges. It shares the notations and the data in src/types.stet,
-// which includes the table of spacings, so no proof would notice a mistake in that table.
+// It mustn't call the code that it judges. It shares the notations, and the data in src/types.stet
+// and src/reading.stet. That includes the table of spacings, so no proof would notice a mistake in
+// that table.
 
 import ../notation { Notation }
 import ../reading { Outcome }
